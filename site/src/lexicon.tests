@@ -1,0 +1,24 @@
+test "the list has headwords and their regular forms" {
+  for word in ["ant", "worms", "berries", "hopped", "singing", "sang", "hungrier", "geese"] {
+    expect listed.has(word)
+  }
+}
+
+test "the list leaves out misspellings, and words that are too short or too long" {
+  for word in ["", "at", "wor", "berrys", "hopeing", "sitted", "gooses", "hungriest"] {
+    expect not listed.has(word)
+  }
+}
+
+test "a beginning may be empty, part of a word or a whole one" {
+  for letters in ["", "a", "wor", "worm", "zyg"] {
+    expect listed.has_beginning(letters) == (letters != "zyg")
+  }
+
+  expect not listed.has_beginning("wormz") and not listed.has_beginning("zz")
+}
+
+test "there are plenty of words, and they have only the letters a to z" {
+  expect listed.words.size > 15_000
+  expect listed.words.all(word => word.bytes.all(letter => letter is 'a'..='z'))
+}
