@@ -1,0 +1,75 @@
+// One chick: the word that it's swallowing, the words that it has digested, and its hunger.
+import ./lexicon { listed }
+
+pub type Letter = Ascii where 'a' <= it <= 'z'
+
+pub type Chick {
+  pub readonly letters: Text,
+  pub readonly meals: List<Text>,
+  // This counts the letters that have gone elsewhere since the chick was last fed.
+  pub readonly hunger: Size,
+}
+  // A chick never holds letters that no listed word begins with, and only digests listed words.
+  claim @letters == "" or listed.words.any(word => word.starts_with(@letters))
+  claim every meal in @meals { listed.words.has(meal) }
+
+pub fn Chick.new() -> Chick { Chick { letters: "", meals: [], hunger: 0 } }
+
+// A word grows a feather for each letter after its second, so a long word is a better meal than two
+// short ones.
+pub fn feathers_from(word: Str) -> Int { word.size - 2 }
+
+pub fn Chick.feathers(self) -> Int { @meals.sum(meal => feathers_from(meal)) }
+
+// Every letter that the chick has ever swallowed, in order.
+pub spec fn Chick.swallowed(self) -> [u8] { @meals.flat_map(meal => meal.bytes) + @letters.bytes }
+
+pub fn Chick.letters_with(self, letter: Letter) -> Text {
+  claim result.bytes == @letters.bytes + [letter]
+
+  var letters = @letters
+  letters.push(letter)
+  letters
+}
+
+pub fn Chick.accepts(self, letter: Letter) -> Bool {
+  claim result == listed.words.any(word => word.starts_with(@letters_with(letter)))
+
+  listed.has_beginning(@letters_with(letter))
+}
+
+pub fn Chick.has_word(self) -> Bool {
+  claim result == listed.words.has(@letters)
+
+  listed.has(@letters)
+}
+
+// The feathers that the chick would grow if it digested now.
+pub fn Chick.feathers_on_offer(self) -> Int {
+  if @has_word() { feathers_from(@letters) } else { 0 }
+}
+
+pub fn Chick.swallow(edit self, letter: Letter) {
+  proved require @accepts(letter)
+  claim @letters.bytes == old @letters.bytes + [letter]
+  claim @meals == old @meals and @hunger == 0
+
+  @letters = @letters_with(letter)
+  @hunger = 0
+}
+
+pub fn Chick.go_without(edit self) {
+  claim identical(self, Chick { ..old self, hunger: old @hunger + 1 })
+
+  @hunger += 1
+}
+
+pub fn Chick.digest(edit self) {
+  proved require @has_word()
+  claim @meals == old @meals + [old @letters] and @letters == "" and @hunger == old @hunger
+  claim @feathers() == old @feathers() + old @letters.size - 2
+  claim @feathers() > old @feathers()
+  claim @swallowed() == old @swallowed()
+
+  @meals.push(replace(edit @letters, ""))
+}

@@ -1,0 +1,190 @@
+// The rules of one day at the nest. Every move goes through `Game.play`.
+import ./chick { Chick, Letter }
+import ./weather { Weather }
+
+// The four chicks, from left to right.
+pub table Beak | label: Str {
+  pip          | "Pip"
+  tuck         | "Tuck"
+  moss         | "Moss"
+  dot          | "Dot"
+}
+
+pub type Move = feed(Beak) | digest(Beak) | drop
+pub type Ending = fledged | too_hungry(Beak) | nightfall
+
+pub type Refusal =
+  | day_is_over
+  | no_letter
+  | has_flown(Beak)
+  | begins_no_word(Beak)
+  | not_a_word(Beak)
+
+// A letter that the robin has let go of. It has no eater if it was dropped.
+pub data Serving { letter: Letter, eater: Beak? }
+
+pub const letters_in_sight = 3
+
+pub type Game {
+  pub readonly weather: Weather,
+  supply: List<Letter>,
+  pub readonly served: List<Serving>,
+  chicks: [Chick; 4],
+}
+  // The letters are served in order, and none is skipped or served twice.
+  claim @served.size <= @supply.size
+  claim every i, serving in @served { serving.letter == @supply[i] }
+  // Each chick has swallowed exactly the letters that were served to it.
+  claim every beak: Beak { @chicks[Int(beak)].swallowed() == served_to(@served, beak) }
+
+spec fn served_to(served: [Serving], beak: Beak) -> [u8] {
+  served.filter(serving => serving.eater == beak).map(serving => u8(serving.letter))
+}
+
+pub fn Game.new(weather: Weather, supply: [Letter]) -> Game {
+  Game { weather, supply, served: [], chicks: [Chick(), Chick(), Chick(), Chick()] }
+}
+
+pub fn Game.chick(self, beak: Beak) -> read Chick { @chicks[Int(beak)] }
+
+pub fn Game.letters_left(self) -> Int { @supply.size - @served.size }
+
+// The letter that the robin is holding.
+pub fn Game.letter(self) -> Letter? { @supply.get(@served.size) }
+
+// The letters after the one that the robin is holding, as far as the player may see.
+pub fn Game.coming(self) -> List<Letter> {
+  claim result.size == min(3, max(@letters_left() - 1, 0))
+  claim every i, letter in result { letter == @supply[@served.size + 1 + i] }
+
+  @supply[min(@served.size + 1, @supply.size)..].first_items(letters_in_sight).list()
+}
+
+pub fn Game.dropped(self) -> List<Letter> {
+  @served.filter(serving => serving.eater is none).map(serving => serving.letter)
+}
+
+pub fn Game.has_fledged(self, beak: Beak) -> Bool {
+  @chick(beak).feathers() >= @weather.feathers_to_fledge
+}
+
+// Whether the chick has fledged, or would by digesting the word that it holds.
+pub fn Game.is_grown(self, beak: Beak) -> Bool {
+  @chick(beak).feathers() + @chick(beak).feathers_on_offer() >= @weather.feathers_to_fledge
+}
+
+// How many more letters the chick can miss. The day is lost when this reaches zero.
+pub fn Game.strength(self, beak: Beak) -> Int { @weather.patience - @chick(beak).hunger }
+
+// This is none while the day goes on. After the last letter, there's still time to digest.
+pub fn Game.ending(self) -> Ending? {
+  claim (result == :fledged) == every beak: Beak { @has_fledged(beak) }
+  claim if result is some(:too_hungry(beak)) { @chick(beak).hunger >= @weather.patience }
+  claim if result == :nightfall { @letters_left() == 0 }
+  claim if result is none {
+    every beak: Beak { @chick(beak).hunger < @weather.patience }
+  }
+
+  if Beak.all.all(beak => @has_fledged(beak)) { return :fledged }
+  if Beak.all.first_where(beak => @strength(beak) <= 0) is some(beak) { return :too_hungry(beak) }
+  if @letter() is none and not Beak.all.all(beak => @is_grown(beak)) { return :nightfall }
+  none
+}
+
+// Says why a move can't be made, or returns none if it can.
+pub fn Game.refusal(self, move: Move) -> Refusal? {
+  claim (result is none)
+    == (@ending() is none and match move {
+      :feed(beak) =>
+        not @has_fledged(beak) and @letter() is some(letter) and @chick(beak).accepts(letter)
+      :digest(beak) => not @has_fledged(beak) and @chick(beak).has_word()
+      :drop => @letters_left() > 0
+    })
+
+  if @ending() is not none { return :day_is_over }
+  match move {
+    :feed(beak) | :digest(beak) if @has_fledged(beak) => :has_flown(beak)
+    :digest(beak) => if @chick(beak).has_word() { none } else { :not_a_word(beak) }
+    :feed(beak) => {
+      letter = @letter() else return :no_letter
+      if @chick(beak).accepts(letter) { none } else { :begins_no_word(beak) }
+    }
+    :drop => if @letter() is none { :no_letter } else { none }
+  }
+}
+
+pub fn Game.allows(self, move: Move) -> Bool { @refusal(move) is none }
+
+pub fn Game.play(edit self, move: Move) {
+  claim succeeds == old @allows(move)
+  claim if fails { identical(self, old self) }
+  claim @weather == old @weather and @supply == old @supply
+  claim if succeeds { follows(old self, move, self) }
+
+  // No move takes a feather away, or disturbs a chick that has flown.
+  claim every beak: Beak { @chick(beak).feathers() >= old @chick(beak).feathers() }
+  claim every beak: Beak {
+    if old @has_fledged(beak) { @chick(beak) == old @chick(beak) }
+  }
+
+  if @refusal(move) is some(refusal) { fail refusal }
+  match move {
+    :feed(beak) => @serve(beak)
+    :digest(beak) => @chicks[Int(beak)].digest()
+    :drop => @serve(none)
+  }
+}
+
+// What each move does.
+spec fn follows(before: Game, move: Move, after: Game) -> Bool {
+  match move {
+    :feed(beak) => is_serving(before, beak, after)
+    :drop => is_serving(before, none, after)
+    :digest(eater) => after.served == before.served and every beak: Beak {
+      (was, now) = (before.chick(beak), after.chick(beak))
+      if beak == eater {
+        now.meals == was.meals + [was.letters] and now.letters == "" and now.hunger == was.hunger
+      } else {
+        now == was
+      }
+    }
+  }
+}
+
+// One letter is used up. Whoever eats it is full, and the others in the nest grow hungrier.
+spec fn is_serving(before: Game, eater: Beak?, after: Game) -> Bool {
+  letter = before.letter() else return false
+  after.served == before.served + [Serving { letter, eater }] and every beak: Beak {
+    (was, now) = (before.chick(beak), after.chick(beak))
+    now.meals == was.meals
+      and if beak == eater {
+        now.hunger == 0
+      } else {
+        before.has_fledged(beak) or now.hunger == was.hunger + 1
+      }
+  }
+}
+
+fn Game.serve(edit self, eater: Beak?) {
+  proved require @letter() is some(letter)
+    and (eater is not some(beak) or @chick(beak).accepts(letter))
+
+  letter = @supply[@served.size]
+  for beak in Beak.all {
+    edit chick = @chicks[Int(beak)]
+    if beak == eater {
+      chick.swallow(letter)
+    } else if chick.feathers() < @weather.feathers_to_fledge {
+      chick.go_without()
+    }
+  }
+
+  @served.push(Serving { letter, eater })
+}
+
+// The player is never stuck: until the day ends, there's a move to make.
+pub proof fn never_stuck(game: Game) {
+  claim if game.ending() is none {
+    game.allows(:drop) or any beak: Beak { game.allows(:digest(beak)) }
+  }
+}

@@ -1,0 +1,80 @@
+fn start(letters: Str, weather: Weather = :sunny) -> Game {
+  Game(weather, letters.bytes.filter_map(byte => Letter.of(byte)))
+}
+
+fn Game.feed(edit self, beak: Beak, count: Int) {
+  for _ in 0..count { @play(:feed(beak)) }
+}
+
+fn Game.drop(edit self, count: Int) {
+  for _ in 0..count { @play(:drop) }
+}
+
+test "the player sees the robin's letter and the next three" {
+  var game = start("worms")
+  expect game.letter() == 'w' and game.coming().as_str() == "orm"
+  game.drop(2)
+  expect game.letter() == 'r' and game.coming().as_str() == "ms"
+  expect game.dropped().as_str() == "wo" and game.letters_left() == 3
+}
+
+test "a chick refuses a letter that begins no word, and the robin keeps it" {
+  var game = start("wqo")
+  game.feed(:pip, 1)
+  expect game.play(:feed(:pip)) fails Refusal.begins_no_word(:pip)
+  expect game.letter() == 'q' and game.chick(:pip).letters == "w"
+}
+
+test "a word can be digested, or extended for a bigger meal" {
+  var game = start("antantlerx")
+  game.feed(:pip, 2)
+  expect game.play(:digest(:pip)) fails Refusal.not_a_word(:pip)
+  game.feed(:pip, 1)
+  game.play(:digest(:pip))
+  expect game.chick(:pip).feathers() == 1 and not game.has_fledged(:pip)
+
+  game.feed(:tuck, 6)
+  game.play(:digest(:tuck))
+  expect game.chick(:tuck).feathers() == 4 and game.has_fledged(:tuck)
+  expect game.play(:feed(:tuck)) fails Refusal.has_flown(:tuck)
+}
+
+test "the day is lost when a chick has missed too many letters" {
+  var game = start("a".repeat(40), weather: :stormy)
+  game.drop(8)
+  for beak in [Beak.pip, Beak.tuck, Beak.dot] { game.feed(beak, 1) }
+  expect game.ending() is none and Beak.all.map(beak => game.strength(beak)) == [10, 11, 1, 12]
+  game.drop(1)
+  expect game.ending() == :too_hungry(:moss)
+  expect game.play(:drop) fails Refusal.day_is_over
+}
+
+// Each chick is fed one letter of its word in turn.
+fn feed_in_turn(words: [Str; 4]) -> Game {
+  var letters = ""
+  for i in 0..6 {
+    for word in words { letters.add(word[i..i + 1]) }
+  }
+
+  var game = start(letters)
+  for _ in 0..6 {
+    for beak in Beak.all { game.feed(beak, 1) }
+  }
+
+  game
+}
+
+test "the brood succeeds only when the fourth chick fledges, even after the last letter" {
+  var game = feed_in_turn(["beetle", "spider", "cherry", "cicada"])
+  expect game.play(:drop) fails Refusal.no_letter
+  for beak in Beak.all {
+    expect game.ending() is none
+    game.play(:digest(beak))
+  }
+
+  expect game.ending() == :fledged
+}
+
+test "night falls when the letters run out and a chick can't fledge" {
+  expect feed_in_turn(["beetle", "spider", "cherry", "cricke"]).ending() == :nightfall
+}
