@@ -29,3 +29,10 @@ pub fn Lexicon.has_beginning(self, letters: Str) -> Bool {
   first = @words.get(@words.partition_point(word => word < letters)) else return false
   first.starts_with(letters)
 }
+
+pub fn Lexicon.beginning_with(self, letters: Str) -> [Text] {
+  claim every word in @words { result.has(word) == word.starts_with(letters) }
+
+  rest = @words[@words.partition_point(word => word < letters)..]
+  rest[..rest.partition_point(word => word.starts_with(letters))]
+}

@@ -4,7 +4,7 @@
 // - `patience` is how many letters in a row a chick can miss before it's too weak to go on.
 // - `spare_words` is how many words the robin brings beyond those that fledge the brood.
 pub table Weather | label: Str | feathers_to_fledge: Int | patience: Int | spare_words: Int {
-  sunny           | "Sunny"    | 4                       | 18            | 10
-  breezy          | "Breezy"   | 5                       | 15            | 8
-  stormy          | "Stormy"   | 6                       | 12            | 6
+  sunny           | "Sunny"    | 4                       | 20            | 10
+  breezy          | "Breezy"   | 5                       | 16            | 9
+  stormy          | "Stormy"   | 6                       | 12            | 8
 }
