@@ -33,3 +33,25 @@ pub fn Layout.rim(self) -> F64 { @height - 140.0 }
 pub fn Layout.seat(self, beak: Beak) -> Point {
   Point { x: @middle() + (F64(Int(beak)) - 1.5) * @column * 0.96, y: @rim() - 28.0 }
 }
+
+pub fn Layout.bubble(self, beak: Beak) -> Point { @seat(beak).moved(0.0, -118.0) }
+
+// Place 0 is the robin's letter, and the coming ones hang in places 1 to 3. A letter is between two
+// places while it slides along.
+pub fn Layout.queue(self, place: F64) -> Point {
+  spare_height = @height - least_height
+  Point {
+    x: @middle() - 40.0 + 62.0 * place + 26.0 * min(place, 1.0),
+    y: 88.0 + 0.4 * spare_height,
+  }
+}
+
+// Dropped letters lie in the grass in a row, and then in more rows on top.
+pub fn Layout.litter(self, index: Int) -> Point {
+  row_size = max((4.0 * @column / 26.0).to_int_clamped() - 1, 1)
+  row = F64(index / row_size)
+  Point {
+    x: @middle() - 2.0 * @column + 20.0 + 26.0 * F64(index % row_size) + 5.0 * row,
+    y: @ground() + 23.0 - 15.0 * row,
+  }
+}

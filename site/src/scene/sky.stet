@@ -73,9 +73,8 @@ fn Sky.draw_sun(self, pen: Pen, layout: Layout) {
 }
 
 fn Sky.draw_clouds(self, pen: Pen, layout: Layout) {
-  color = @color(horizon)
-    .mixed(Color(0xffffff), 0.75 * (1.0 - gloom(@weather)) * (1.0 - @darkness()))
-    .css()
+  whiteness = 0.6 * (1.0 - gloom(@weather)) * (1.0 - @darkness())
+  color = @color(horizon).mixed(@color(overhead), 0.4).mixed(Color(0xffffff), whiteness).css()
   span = layout.width + 300.0
   for i in 0..(span / 330.0 + wind(@weather)).to_int_clamped() {
     drift = @clock * wind(@weather) * (2.0 + 3.0 * scatter(i, 4))

@@ -35,14 +35,18 @@ pub fn draw_canopy(pen: Pen, layout: Layout, sway: F64) {
 
 pub fn draw_branch(pen: Pen, layout: Layout, sway: F64) {
   root = Point { x: -40.0, y: layout.rim() + 30.0 }
-  fork = Point { x: layout.middle(), y: layout.rim() + 74.0 }
   tip = Point { x: layout.middle() + nest_radius(layout) + 130.0, y: layout.rim() + 10.0 }
-  curve(pen, root, fork, 9.0, 30.0, bark)
-  curve(pen, fork, tip, 20.0, 17.0, bark)
+  pen.fill_style = bark
+  pen.begin_path()
+  pen.move_to(root.x, root.y - 24.0)
+  pen.quadratic_curve_to(layout.middle(), layout.rim() + 90.0, tip.x, tip.y - 3.0)
+  pen.line_to(tip.x, tip.y + 4.0)
+  pen.quadratic_curve_to(layout.middle(), layout.rim() + 140.0, root.x, root.y + 22.0)
+  pen.fill()
   for stem in [
     tip,
     tip.moved(-55.0, 19.0),
-    Point { x: layout.middle() - nest_radius(layout) - 70.0, y: root.y + 6.0 },
+    Point { x: layout.middle() - nest_radius(layout) - 70.0, y: root.y + 12.0 },
   ] {
     for i in 0..4 {
       leaf(pen, stem, 44.0 + 14.0 * scatter(i, 41), F64(i) * 0.7 - 2.1 + 0.08 * sway, greens[i % 2])
