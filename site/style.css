@@ -34,3 +34,40 @@ h1 { margin: 0; font-size: clamp(1.1rem, 4.6vw, 1.6rem); white-space: nowrap }
 
 .stage { position: relative }
 canvas { position: absolute; inset: 0; width: 100%; height: 100% }
+
+/* The nest is as wide as the deck (scene/layout.stet), so each card is under its chick. */
+.deck {
+  display: grid;
+  gap: 6px;
+  width: min(100%, 800px);
+  margin-inline: auto;
+  padding: 4px 5px 10px;
+}
+
+.cards { display: grid; grid-template-columns: repeat(4, minmax(0, 1fr)); gap: min(10px, 1vw) }
+
+.message { display: grid; place-content: center; min-height: 1.9em; margin: 0; line-height: 1.25; text-align: center }
+
+.controls { display: flex; align-items: center; gap: 8px; padding-inline: 4px }
+
+.tally { display: flex; flex-wrap: wrap; gap: 0 16px; margin: 0 auto 0 0; color: #c5d8bd; font-size: 0.85rem }
+.tally b { color: var(--cream); font-size: 1.05rem; font-variant-numeric: tabular-nums }
+
+:is(.controls, main > header) button {
+  height: 40px;
+  border: 1px solid #ffffff38;
+  background: #ffffff12;
+  box-shadow: none;
+  color: var(--cream);
+  white-space: nowrap;
+
+  &:hover { background: #ffffff2a }
+  &:focus-visible { outline: 2px solid var(--cream) }
+}
+
+.drop { min-width: 7.2em; font-weight: 700 }
+
+@media (width < 720px) {
+  .message { min-height: 2.5em; font-size: 0.88rem }
+  .tally { flex-direction: column; line-height: 1.2 }
+}

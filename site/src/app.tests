@@ -1,26 +1,58 @@
-import test_tabs { BrowserTab, css, open_tab, wait }
-import ./game { Beak }
-import ./scene/geometry { Point }
-import ./scene/layout { Layout }
+import test_tabs { css, open_tab }
+import ./helpers { message, play, tally, words }
 
-test "the day starts with a blue sky" with test_tabs {
+with test_tabs
+
+test "a letter goes to the chosen chick, and the others grow hungrier" {
   tab = open_tab("/")
-  wait(100ms)
-  sky = tab.color_at(css("canvas"), 1000.0, 90.0)
-  expect sky.a == 255 and sky.b > 200 and sky.b > sky.r
+  expect tab.name_of(css("canvas")) == "The robin holds S. Next come T T E."
+  expect tally(tab) == "91 left today, 0 dropped"
+  play(tab, "313")
+  expect words(tab) == ["T", "", "ST", ""]
+  expect tab.texts(css(".strength b")) == ["19", "17", "20", "17"]
+  expect tab.name_of(css("canvas")) == "The robin holds E. Next come O S T."
+  expect message(tab) == "Moss has ST." and tally(tab) == "88 left today, 0 dropped"
 }
 
-test "the robin's letter is on a tile, and the chicks sit in their own colors" with test_tabs {
+test "a chick refuses a letter that begins no word, and the page says why" {
   tab = open_tab("/")
-  wait(100ms)
-  box = tab.bounding_box(css("canvas"))
-  layout = Layout(box.width, box.height)
-  expect color_at(tab, layout, layout.queue(0.0).moved(24.0, 0.0)) == 0xfff8e7
-  expect Beak.all.map(beak => color_at(tab, layout, layout.seat(beak).moved(0.0, -38.0)))
-    == [0xffd45e, 0xffab91, 0xb5d97a, 0x9fd0f0]
+  play(tab, "33")
+  expect Beak.all.map(beak => tab.attribute("Feed {beak.label}", "aria-disabled") == "true")
+    == [false, false, true, false]
+  play(tab, "3")
+  expect message(tab) == "No listed word begins with STT."
+  play(tab, "e")
+  expect message(tab) == "ST isn't a listed word yet."
+  play(tab, "q")
+  expect message(tab) == "Pip has nothing to digest."
+  expect words(tab) == ["", "", "ST", ""] and tally(tab) == "89 left today, 0 dropped"
 }
 
-fn color_at(tab: BrowserTab, layout: Layout, point: Point) -> Int {
-  color = tab.color_at(css("canvas"), point.x * layout.scale, point.y * layout.scale)
-  (color.r << 16) | (color.g << 8) | color.b
+test "a finished word can be extended, and is then a bigger meal" {
+  tab = open_tab("/")
+  play(tab, "1dd1dd1")
+  expect message(tab) == "SET is a word, so Pip can digest it."
+  expect tab.texts(css(".pip .digest")) == ["Digest +1"] and tab.count(css(".pip .on-offer")) == 1
+  play(tab, "1")
+  expect message(tab) == "No listed word begins with SETA. Digest SET to make room."
+  play(tab, "ddddddd1")
+  expect tab.texts(css(".pip .digest")) == ["Digest +2"]
+  play(tab, "q")
+  expect message(tab).starts_with("Pip digested SETT.") and words(tab)[0] == ""
+  expect tab.name_of(css(".pip .feathers")) == "2 of 4 feathers" and tab.count(css(".grown")) == 2
+}
+
+test "a dropped letter is counted, and neglected chicks are marked until one is too hungry" {
+  tab = open_tab("/")
+  play(tab, "124d")
+  expect message(tab) == "E fell to the grass." and tally(tab) == "87 left today, 1 dropped"
+  play(tab, "d".repeat(11))
+  expect tab.count(css(".in-danger")) == 0
+  play(tab, "d")
+  expect message(tab) == "I fell to the grass. Moss needs one of the next 4 letters!"
+  expect tab.texts(css(".in-danger h2")) == ["Moss"]
+  play(tab, "ddd")
+  expect message(tab) == "R fell to the grass. Moss needs this very letter!"
+  play(tab, "d")
+  expect message(tab) == "Moss got too hungry."
 }

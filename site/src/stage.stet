@@ -4,6 +4,7 @@ import ./scene/layout { Layout }
 import ./scene/paint { Pen }
 import ./scene/picture
 import ./session
+import ./wording
 
 // Gives the canvas a pixel for each of the screen's, and scales the pen to the scene's units.
 fn fit(canvas: HTMLCanvasElement, pen: Pen) -> Layout {
@@ -30,5 +31,9 @@ fn animate(canvas: HTMLCanvasElement) {
 }
 
 pub view Stage() {
-  <canvas role="img" aria-label="A nest on a branch" on.mount={await animate(element)}></canvas>
+  <canvas
+    role="img"
+    aria-label={wording.robin_report(session.game)}
+    on.mount={await animate(element)}
+  ></canvas>
 }

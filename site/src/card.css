@@ -1,0 +1,82 @@
+/* The canvas draws each chick in the same color (scene/chicks.stet). */
+.pip { --down: #ffd45e }
+.tuck { --down: #ffab91 }
+.moss { --down: #b5d97a }
+.dot { --down: #9fd0f0 }
+
+.chick {
+  display: flex;
+  flex-direction: column;
+  gap: 6px;
+  min-width: 0;
+  padding: 8px 8px 8px;
+  border-top: 5px solid var(--down);
+  border-radius: 12px;
+  background: var(--cream);
+  color: var(--ink);
+}
+
+.chick.in-danger { background: #ffe3dc; box-shadow: 0 0 0 3px #ff6a55 }
+
+p, h2 { margin: 0 }
+h2 { font-size: 1.2rem; line-height: 1.2 }
+
+.heading { display: flex; align-items: center; justify-content: space-between }
+
+.feathers { display: flex; color: #cdbfa6 }
+.feathers span { display: flex }
+.feathers :global(svg) { width: 19px; height: 19px }
+.on-offer { color: #b87800 }
+.grown { color: #8a3410 }
+.grown :global(svg) { fill: #f58a45 }
+
+.strength { display: flex; align-items: center; gap: 8px; font-size: 0.8rem }
+.strength p { white-space: nowrap; text-align: center }
+.strength b { display: inline-block; min-width: 2ch; font-variant-numeric: tabular-nums }
+.bar { flex: 1; height: 8px; overflow: hidden; border-radius: 4px; background: #e6dcc6 }
+.bar div { height: 100%; border-radius: 4px; background: #5c9a48; transition: width 0.25s }
+.in-danger .bar div { background: #d6301c }
+.in-danger .strength { color: #a81f0f; font-weight: 700 }
+
+.moves { display: flex; gap: 5px; margin-top: auto }
+
+.moves button {
+  flex: 1 1 auto;
+  height: 40px;
+  padding: 0;
+  border: 0;
+  border-radius: 9px;
+  background: var(--down);
+  box-shadow: inset 0 -3px rgb(58 42 30 / 0.22);
+  color: var(--ink);
+  font-size: 0.9rem;
+  font-weight: 700;
+  white-space: nowrap;
+}
+
+.moves .feed { width: 44% }
+.moves .digest { width: 56%; background: #c4501b; color: #fff }
+.moves button:hover { filter: brightness(1.06) }
+
+.moves button[aria-disabled="true"] {
+  background: rgb(58 42 30 / 0.07);
+  box-shadow: none;
+  color: #8d7f6c;
+  font-weight: 500;
+  opacity: 1;
+  pointer-events: auto;
+}
+
+.flown { margin: auto; font-size: 0.9rem; text-align: center }
+.flown strong { display: block; color: #2c6b34; font: 700 1.3rem var(--font-heading) }
+
+@media (width < 720px) {
+  .chick { gap: 4px; padding: 4px 5px 5px }
+  .heading, .strength, .moves { flex-direction: column; gap: 3px }
+  h2 { font-size: 1.05rem }
+  .feathers :global(svg) { width: min(17px, 3.2vw); height: 17px }
+  .strength { font-size: min(0.72rem, 2.9vw) }
+  .bar { flex: none; width: 100%; height: 6px }
+  .moves .feed, .moves .digest { width: auto; font-size: min(0.9rem, 3.5vw) }
+  .flown strong { font-size: 1rem }
+}

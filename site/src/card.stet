@@ -1,0 +1,74 @@
+// The card under each chick, which has its figures and its buttons.
+import icons { Icon }
+import ./game { Beak, Game, Move }
+import ./wording { capital, is_in_danger }
+
+pub view Card(game: Game, beak: Beak, on.move: Move) {
+  chick = game.chick(beak)
+
+  <section
+    class="chick {beak.name}"
+    class.in-danger={is_in_danger(game, beak)}
+    aria-label={beak.label}
+  >
+    <div class="heading">
+      <h2>{beak.label}</h2>
+      <Feathers game={game} beak={beak}/>
+    </div>
+    if game.has_fledged(beak) {
+      <p class="flown"><strong>"Fledged!"</strong>" "{chick.meals.join(", ")}</p>
+    } else {
+      <p class="letters sr-only">{chick.letters.upper_ascii()}</p>
+      <Strength left={game.strength(beak)} full={game.weather.patience}/>
+      <Buttons game={game} beak={beak} on.move={on.move(value)}/>
+    }
+  </section>
+}
+
+// The feathers that digesting would grow are drawn in outline.
+view Feathers(game: Game, beak: Beak) {
+  goal = game.weather.feathers_to_fledge
+  grown = min(game.chick(beak).feathers(), goal)
+  on_offer = game.chick(beak).feathers_on_offer()
+
+  <div class="feathers" role="img" aria-label="{grown} of {goal} feathers">
+    for i in 0..goal {
+      <span class.grown={i < grown} class.on-offer={grown <= i < grown + on_offer}>
+        <Icon name={icons.feather}/>
+      </span>
+    }
+  </div>
+}
+
+view Strength(left: Int, full: Int) {
+  <div class="strength">
+    <div class="bar"><div style.width="{100 * left / full}%"></div></div>
+    <p>
+      if left == 0 { "Too hungry" } else { "Feed within " <b>{left}</b> }
+    </p>
+  </div>
+}
+
+// A button for a move that's refused can still be pressed, so that the page can say why.
+view Buttons(game: Game, beak: Beak, on.move: Move) {
+  feathers = game.chick(beak).feathers_on_offer()
+
+  <div class="moves">
+    <button
+      class="feed"
+      aria-label="Feed {beak.label}"
+      aria-disabled={not game.allows(:feed(beak))}
+      on.click={on.move(:feed(beak))}
+    >
+      "Feed {game.letter().map(capital) else ""}"
+    </button>
+    <button
+      class="digest"
+      aria-label="Digest for {beak.label}"
+      aria-disabled={not game.allows(:digest(beak))}
+      on.click={on.move(:digest(beak))}
+    >
+      if feathers > 0 { "Digest +{feathers}" } else { "Digest" }
+    </button>
+  </div>
+}

@@ -1,0 +1,106 @@
+// What the page says about the game.
+import ./chick { Letter }
+import ./game { Beak, Ending, Game, Move, Refusal }
+
+// A chick with this much strength, or less, is in danger.
+pub const low_strength = 4
+
+pub fn capital(letter: Letter) -> Text { "{Char(letter)}".upper_ascii() }
+
+pub fn in_capitals(letters: [Letter]) -> Text { letters.map(capital).join(" ") }
+
+pub fn robin_report(game: Game) -> Text {
+  letter = game.letter() else return "The robin has no letters left."
+  coming = if game.coming().is_empty() {
+    "It's the last letter."
+  } else {
+    "Next come {in_capitals(game.coming())}."
+  }
+
+  "The robin holds {capital(letter)}. {coming}"
+}
+
+// Describes the move that has just been made.
+pub fn move_report(game: Game, move: Move) -> Text {
+  if game.ending() is some(ending) { return ending_report(ending) }
+  news = match move {
+    :feed(beak) => meal_report(game, beak)
+    :digest(beak) => digestion_report(game, beak)
+    :drop => "{in_capitals(game.dropped().last_items(1))} fell to the grass."
+  }
+
+  if warning(game) is some(warning) { "{news} {warning}" } else { news }
+}
+
+fn meal_report(game: Game, beak: Beak) -> Text {
+  chick = game.chick(beak)
+  letters = chick.letters.upper_ascii()
+  if game.is_grown(beak) {
+    return "{letters} is enough for {beak.label} to fledge. Digest it!"
+  }
+
+  if chick.has_word() {
+    "{letters} is a word, so {beak.label} can digest it."
+  } else {
+    "{beak.label} has {letters}."
+  }
+}
+
+fn digestion_report(game: Game, beak: Beak) -> Text {
+  word = game.chick(beak).meals.last_items(1).join("").upper_ascii()
+  if game.has_fledged(beak) {
+    "{beak.label} digested {word} and fledged!"
+  } else {
+    "{beak.label} digested {word}."
+  }
+}
+
+pub fn is_in_danger(game: Game, beak: Beak) -> Bool {
+  not game.has_fledged(beak) and game.strength(beak) <= low_strength
+}
+
+fn warning(game: Game) -> Text? {
+  weakest =
+    try Beak.all.filter(beak => is_in_danger(game, beak)).min_by(beak => game.strength(beak))
+  if game.strength(weakest) == 1 {
+    "{weakest.label} needs this very letter!"
+  } else {
+    "{weakest.label} needs one of the next {game.strength(weakest)} letters!"
+  }
+}
+
+pub fn ending_report(ending: Ending) -> Text {
+  match ending {
+    :fledged => "All four have fledged!"
+    :too_hungry(beak) => "{beak.label} got too hungry."
+    :nightfall => "Night fell on the nest."
+  }
+}
+
+pub fn refusal_report(game: Game, refusal: Refusal) -> Text {
+  match refusal {
+    :day_is_over => "The day is over."
+    :no_letter => "The robin has no letters left, but there's still time to digest."
+    :has_flown(beak) => "{beak.label} has already flown."
+    :begins_no_word(beak) => {
+      chick = game.chick(beak)
+      letters =
+        chick.letters_with(game.letter() else panic("a chick refused no letter")).upper_ascii()
+      advice = if chick.has_word() {
+        " Digest {chick.letters.upper_ascii()} to make room."
+      } else {
+        ""
+      }
+
+      "No listed word begins with {letters}.{advice}"
+    }
+    :not_a_word(beak) => {
+      letters = game.chick(beak).letters.upper_ascii()
+      if letters == "" {
+        "{beak.label} has nothing to digest."
+      } else {
+        "{letters} isn't a listed word yet."
+      }
+    }
+  }
+}
