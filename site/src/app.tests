@@ -1,10 +1,10 @@
-import test_tabs { css, open_tab }
-import ./helpers { message, play, tally, words }
+import test_tabs { css }
+import ./helpers { message, open_game, play, tally, words }
 
 with test_tabs
 
 test "a letter goes to the chosen chick, and the others grow hungrier" {
-  tab = open_tab("/")
+  tab = open_game()
   expect tab.name_of(css("canvas")) == "The robin holds S. Next come T T E."
   expect tally(tab) == "91 left today, 0 dropped"
   play(tab, "313")
@@ -15,7 +15,7 @@ test "a letter goes to the chosen chick, and the others grow hungrier" {
 }
 
 test "a chick refuses a letter that begins no word, and the page says why" {
-  tab = open_tab("/")
+  tab = open_game()
   play(tab, "33")
   expect Beak.all.map(beak => tab.attribute("Feed {beak.label}", "aria-disabled") == "true")
     == [false, false, true, false]
@@ -29,7 +29,7 @@ test "a chick refuses a letter that begins no word, and the page says why" {
 }
 
 test "a finished word can be extended, and is then a bigger meal" {
-  tab = open_tab("/")
+  tab = open_game()
   play(tab, "1dd1dd1")
   expect message(tab) == "SET is a word, so Pip can digest it."
   expect tab.texts(css(".pip .digest")) == ["Digest +1"] and tab.count(css(".pip .on-offer")) == 1
@@ -43,7 +43,7 @@ test "a finished word can be extended, and is then a bigger meal" {
 }
 
 test "a dropped letter is counted, and neglected chicks are marked until one is too hungry" {
-  tab = open_tab("/")
+  tab = open_game()
   play(tab, "124d")
   expect message(tab) == "E fell to the grass." and tally(tab) == "87 left today, 1 dropped"
   play(tab, "d".repeat(11))

@@ -1,8 +1,16 @@
 // A test's clock starts on 2027-03-01. That day's sunny letters begin like this:
 //
 //     s t t e o s t a o r r n k a t i r c r b r a b a l m i a o n d h r k v e e r r o n
-import test_tabs { BrowserTab, css }
+import test_tabs { BrowserTab, css, open_blank_tab }
 import ./game { Beak, Move }
+
+// Tests paint the canvas without a GPU, so they're much quicker with few frames.
+pub fn open_game() -> BrowserTab {
+  tab = open_blank_tab()
+  tab.set_frame_rate(2)
+  tab.visit("/")
+  tab
+}
 
 // Makes moves with the buttons. 1 to 4 feed a chick, q, w, e and r digest, and d drops.
 pub fn play(tab: BrowserTab, moves: Str) {

@@ -1,57 +1,115 @@
 // Paints one frame, from back to front.
 import browser
+import math { tau }
 import ../game { Beak, Game }
-import ./chicks { Look, draw_chick }
+import ./bird { Bird }
 import ./geometry { Point, blend, scatter }
 import ./layout { Layout }
-import ./lettering { Bubble, draw_tile }
+import ./lettering { draw_tile }
+import ./motion { Motion }
 import ./paint { Pen, curve, placed }
 import ./robin { draw_robin }
 import ./sky { Sky, wind }
 import ./tree
 
+const held_size = 1.1
 const coming_size = 0.76
 const litter_size = 0.39
 
-pub fn draw(pen: Pen, layout: Layout, game: Game, clock: F64) {
-  sway = (clock * (0.6 + 0.4 * wind(game.weather))).sin()
-  hour = F64(game.served.size) / F64(game.served.size + game.letters_left())
-  Sky { weather: game.weather, hour, clock }.draw(pen, layout)
-  tree.draw_grass(pen, layout, sway)
-  tree.draw_branch(pen, layout, sway)
-  tree.draw_nest_back(pen, layout)
-  for beak in Beak.all {
-    growth = F64(game.chick(beak).feathers()) / F64(game.weather.feathers_to_fledge)
-    look = Look { growth, gape: if game.allows(:feed(beak)) { 1.0 } else { 0.0 } }
-    placed(
-      pen,
-      layout.seat(beak),
-      blend(0.95, 1.15, growth),
-      0.0,
-      () => draw_chick(pen, beak, look),
-    )
-  }
-
-  tree.draw_nest_front(pen, layout)
-  for i, letter in game.dropped() {
-    draw_tile(pen, letter, layout.litter(i), litter_size, angle: 0.6 * scatter(i, 50) - 0.3)
-  }
-
-  for beak in Beak.all { draw_bubble(pen, layout, game, beak) }
-  for i, letter in game.coming() {
-    at = layout.queue(F64(i + 1))
-    curve(pen, Point { x: at.x, y: 0.0 }, at, 0.0, 1.2, "rgb(255 255 255 / 0.75)")
-    draw_tile(pen, letter, at, coming_size)
-  }
-
-  tree.draw_canopy(pen, layout, sway)
-  if game.letter() is some(letter) { draw_tile(pen, letter, layout.queue(0.0), 1.1) }
-  placed(pen, layout.queue(0.0), 1.0, 0.0, () => draw_robin(pen, (clock * 14.0).sin()))
+// `aim` is the chick that the pointer is on, and `refusing` is one that's shaking its head.
+pub data Picture {
+  game: read Game,
+  motion: read Motion,
+  layout: Layout,
+  clock: F64,
+  aim: Beak?,
+  refusing: Beak?,
 }
 
-fn draw_bubble(pen: Pen, layout: Layout, game: Game, beak: Beak) {
-  chick = game.chick(beak)
-  offered = if game.allows(:feed(beak)) { game.letter() } else { none }
-  bubble = Bubble { letters: chick.letters, offered, is_word: chick.has_word() }
-  placed(pen, layout.bubble(beak), 1.0, 0.0, () => bubble.draw(pen, layout.column - 12.0))
+pub fn Picture.draw(self, pen: Pen) {
+  sway = (@clock * (0.6 + 0.4 * wind(@game.weather))).sin()
+  Sky { weather: @game.weather, hour: @motion.hour, clock: @clock }.draw(pen, @layout)
+  tree.draw_grass(pen, @layout, sway)
+  tree.draw_branch(pen, @layout, sway)
+  tree.draw_nest_back(pen, @layout)
+  for beak in Beak.all { @bird(beak).draw(pen) }
+  tree.draw_nest_front(pen, @layout)
+  @draw_litter(pen)
+  for beak in Beak.all { @bird(beak).draw_bubble(pen) }
+  @draw_coming(pen, sway)
+  tree.draw_canopy(pen, @layout, sway)
+  @draw_tosses(pen)
+  @draw_robin_and_letter(pen)
+  for beak in Beak.all { @bird(beak).draw_digestion(pen) }
+}
+
+fn Picture.robin(self) -> Point {
+  @layout.queue(0.0).moved(@motion.robin_offset.x, @motion.robin_offset.y)
+}
+
+fn Picture.bird(self, beak: Beak) -> Bird {
+  Bird {
+    game: @game,
+    beak,
+    pose: @motion.poses[Int(beak)],
+    layout: @layout,
+    clock: @clock,
+    robin: @robin(),
+    is_aimed_at: @aim == beak,
+    is_refusing: @refusing == beak,
+  }
+}
+
+fn litter_angle(index: Int) -> F64 { 0.5 * scatter(index, 50) - 0.25 }
+
+fn Picture.draw_litter(self, pen: Pen) {
+  for i, letter in @game.dropped() {
+    is_falling = @motion.tosses.any(toss => toss.target == :grass(i))
+    if not is_falling {
+      draw_tile(pen, letter, @layout.litter(i), litter_size, angle: litter_angle(i))
+    }
+  }
+}
+
+// The coming letters hang on threads. The newest is let down from the leaves.
+fn Picture.draw_coming(self, pen: Pen, sway: F64) {
+  for i, letter in @game.coming() {
+    at = if i == 2 {
+      @layout.queue(3.0).moved(0.0, -@motion.slide * (@layout.queue(3.0).y + 30.0))
+    } else {
+      @layout.queue(F64(i + 1) + @motion.slide)
+    }
+
+    curve(
+      pen,
+      Point { x: at.x, y: -40.0 },
+      at.moved(2.0 * sway, 0.0),
+      0.0,
+      1.2,
+      "rgb(255 255 255 / 0.75)",
+    )
+    draw_tile(pen, letter, at.moved(2.0 * sway, 0.0), coming_size, angle: -0.02 * sway)
+  }
+}
+
+fn Picture.draw_tosses(self, pen: Pen) {
+  for toss in @motion.tosses {
+    progress = toss.progress()
+    (size, angle) = match toss.target {
+      :beak(_) => (held_size * (1.0 - 0.85 * progress.powi(2)), 0.0)
+      :grass(i) => (blend(held_size, litter_size, progress), (litter_angle(i) - tau) * progress)
+    }
+
+    draw_tile(pen, toss.letter, toss.position(@layout), size, angle: angle)
+  }
+}
+
+fn Picture.draw_robin_and_letter(self, pen: Pen) {
+  bob = 3.0 * (@clock * 3.0).sin()
+  if @game.letter() is some(letter) {
+    at = @layout.queue(@motion.slide).moved(@motion.letter_offset.x, @motion.letter_offset.y + bob)
+    draw_tile(pen, letter, at, blend(held_size, coming_size, @motion.slide))
+  }
+
+  placed(pen, @robin().moved(0.0, bob), 1.0, 0.0, () => draw_robin(pen, (@clock * 13.0).sin()))
 }

@@ -1,0 +1,123 @@
+// What's in motion. The game changes at once, and this catches up with it a frame at a time. It
+// learns of a move only by comparing, so no move has to wait for an animation.
+import ../chick { Letter }
+import ../game { Beak, Game }
+import ./geometry { Point, blend, smooth }
+import ./layout { Layout }
+
+const feeding_seconds = 0.32
+const falling_seconds = 0.85
+const flight_seconds = 1.8
+pub const digesting_seconds = 1.1
+
+// A letter on its way down, to a beak or to its place among the dropped letters.
+pub data Toss { letter: Letter, from: Point, target: Target, age: F64 = 0.0 }
+pub type Target = beak(Beak) | grass(Int)
+
+pub fn Toss.progress(self) -> F64 {
+  @age / (if @target is :beak(_) { feeding_seconds } else { falling_seconds })
+}
+
+pub fn Toss.position(self, layout: Layout) -> Point {
+  match @target {
+    :beak(beak) => @from.toward(layout.seat(beak).moved(0.0, -10.0), smooth(@progress()))
+    :grass(index) => {
+      to = layout.litter(index)
+      Point { x: blend(@from.x, to.x, @progress()), y: blend(@from.y, to.y, @progress().powi(2)) }
+    }
+  }
+}
+
+// The first four go from 0 to 1, and `since_gulp` and `since_digesting` count seconds.
+pub data Pose {
+  growth: F64 = 0.0,
+  worry: F64 = 0.0,
+  gape: F64 = 0.0,
+  flight: F64 = 0.0,
+  since_gulp: F64 = 60.0,
+  since_digesting: F64 = 60.0,
+  meal_count: Int = 0,
+}
+
+// Closes a share of the gap in each second, so that it looks the same at any frame rate.
+fn eased(value: F64, goal: F64, rate: F64, seconds: F64) -> F64 {
+  blend(goal, value, (-rate * seconds).exp())
+}
+
+fn Pose.advance(edit self, game: Game, beak: Beak, is_being_fed: Bool, seconds: F64) {
+  chick = game.chick(beak)
+  has_fledged = game.has_fledged(beak)
+  growth = min(F64(chick.feathers()) / F64(game.weather.feathers_to_fledge), 1.0)
+  hunger = if has_fledged { 0.0 } else { F64(chick.hunger) / F64(game.weather.patience) }
+  @growth = eased(@growth, growth, 5.0, seconds)
+  @worry = eased(@worry, smooth(1.6 * hunger - 0.6), 5.0, seconds)
+  @gape =
+    eased(@gape, if is_being_fed or game.allows(:feed(beak)) { 1.0 } else { 0.0 }, 16.0, seconds)
+  @flight =
+    (@flight + (if has_fledged { 1.0 } else { -3.0 }) * seconds / flight_seconds).clamp(0.0, 1.0)
+  @since_gulp = if is_being_fed { 0.0 } else { @since_gulp + seconds }
+  @since_digesting = (if chick.meals.size > @meal_count { 0.0 } else { @since_digesting }) + seconds
+  @meal_count = chick.meals.size
+}
+
+pub data Motion {
+  hour: F64 = 0.0,
+  served_count: Int = 0,
+  // How many places the waiting letters still have to slide along.
+  slide: F64 = 0.0,
+  // These two are measured from the robin's usual place.
+  robin_offset: Point = Point { x: 0.0, y: 0.0 },
+  letter_offset: Point = Point { x: 0.0, y: 0.0 },
+  tosses: List<Toss> = [],
+  poses: [Pose; 4] = [Pose {}; 4],
+}
+
+// `held` is where the player has dragged the letter to, if they're dragging it.
+pub fn Motion.advance(edit self, game: Game, layout: Layout, held: Point?, seconds: F64) {
+  @notice_servings(game, layout)
+  for edit toss in @tosses { toss.age += seconds }
+  @tosses.retain(toss => toss.progress() < 1.0)
+  for beak in Beak.all {
+    is_being_fed = @tosses.any(toss => toss.target == :beak(beak))
+    @poses[Int(beak)].advance(game, beak, is_being_fed, seconds)
+  }
+
+  @hour =
+    eased(@hour, F64(game.served.size) / F64(game.served.size + game.letters_left()), 3.0, seconds)
+  @slide = eased(@slide, 0.0, 11.0, seconds)
+  @move_robin(layout, held, seconds)
+}
+
+fn Motion.notice_servings(edit self, game: Game, layout: Layout) {
+  change = game.served.size - @served_count
+  if change == 0 { return }
+  @served_count = game.served.size
+  if change == 1 and game.served.last() is some(serving) {
+    target: Target = if serving.eater is some(beak) {
+      :beak(beak)
+    } else {
+      :grass(game.dropped().size - 1)
+    }
+
+    from = layout.queue(0.0).moved(@letter_offset.x, @letter_offset.y)
+    @tosses.push(Toss { letter: serving.letter, from, target })
+    @letter_offset = Point { x: 0.0, y: 0.0 }
+    @slide = 1.0
+  } else {
+    // The game has gone back, or has jumped ahead, so the letters in the air no longer belong.
+    @tosses.clear()
+  }
+}
+
+// The robin follows a letter down to a beak, and otherwise stays with the one that it holds.
+fn Motion.move_robin(edit self, layout: Layout, held: Point?, seconds: F64) {
+  home = layout.queue(0.0)
+  share = eased(0.0, 1.0, if held is none { 13.0 } else { 40.0 }, seconds)
+  @letter_offset = @letter_offset.toward((held else home).moved(-home.x, -home.y), share)
+  if @tosses.last() is some(toss) and toss.target is :beak(_) {
+    above_beak = toss.position(layout).moved(-home.x, -home.y - 40.0 * toss.progress())
+    @robin_offset = @robin_offset.toward(above_beak, eased(0.0, 1.0, 30.0, seconds))
+  } else {
+    @robin_offset = @robin_offset.toward(@letter_offset, share)
+  }
+}
