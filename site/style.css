@@ -33,7 +33,6 @@ main > header {
 h1 { margin: 0; font-size: clamp(1.1rem, 4.6vw, 1.6rem); white-space: nowrap }
 
 .stage { position: relative }
-canvas { position: absolute; inset: 0; width: 100%; height: 100% }
 
 /* The nest is as wide as the deck (scene/layout.stet), so each card is under its chick. */
 .deck {
@@ -63,6 +62,30 @@ canvas { position: absolute; inset: 0; width: 100%; height: 100% }
 
   &:hover { background: #ffffff2a }
   &:focus-visible { outline: 2px solid var(--cream) }
+}
+
+/* A button's key is a small badge on its corner. */
+button:has(> kbd) { position: relative }
+
+button > kbd {
+  position: absolute;
+  right: -3px;
+  bottom: -5px;
+  width: 15px;
+  min-width: 0;
+  padding: 0;
+  border: 0;
+  border-radius: 5px;
+  background: #5b4a3a;
+  box-shadow: none;
+  color: var(--cream);
+  font: 600 10px/15px var(--font-sans);
+  text-align: center;
+  text-transform: uppercase;
+}
+
+@media (hover: none), (width < 720px) {
+  button > kbd { display: none }
 }
 
 .drop { min-width: 7.2em; font-weight: 700 }

@@ -1,12 +1,22 @@
 import icons { Icon }
+import widgets/shortcuts
 import ./card { Card }
 import ./game { Beak }
+import ./keys
 import ./session
 import ./stage { Stage }
 import ./wording
 
+var listener = shortcuts.Listener()
+
+fn press_key(event: KeyEvent) {
+  // A key that's held a moment too long would otherwise throw several letters away.
+  if event.repeat { return }
+  if @listener.press(event, keys.commands()) is some(move) { session.play(move) }
+}
+
 view Page() {
-  <main class="light">
+  <main class="light" on.keydown={press_key(event)}>
     <header><h1>"Four Hungry Beaks"</h1></header>
     <div class="stage"><Stage/></div>
     <div class="deck">
@@ -36,6 +46,7 @@ view Controls() {
       on.click={session.play(:drop)}
     >
       <Icon name={icons.arrow_down_to_line}/>"Drop {game.letter().map(wording.capital) else ""}"
+      <kbd>{keys.drop_key}</kbd>
     </button>
   </div>
 }

@@ -32,11 +32,12 @@ test "a finished word can be extended, and is then a bigger meal" {
   tab = open_game()
   play(tab, "1dd1dd1")
   expect message(tab) == "SET is a word, so Pip can digest it."
-  expect tab.texts(css(".pip .digest")) == ["Digest +1"] and tab.count(css(".pip .on-offer")) == 1
+  expect tab.texts(css(".pip .digest span")) == ["Digest +1"]
+    and tab.count(css(".pip .on-offer")) == 1
   play(tab, "1")
   expect message(tab) == "No listed word begins with SETA. Digest SET to make room."
   play(tab, "ddddddd1")
-  expect tab.texts(css(".pip .digest")) == ["Digest +2"]
+  expect tab.texts(css(".pip .digest span")) == ["Digest +2"]
   play(tab, "q")
   expect message(tab).starts_with("Pip digested SETT.") and words(tab)[0] == ""
   expect tab.name_of(css(".pip .feathers")) == "2 of 4 feathers" and tab.count(css(".grown")) == 2
@@ -55,4 +56,14 @@ test "a dropped letter is counted, and neglected chicks are marked until one is 
   expect message(tab) == "R fell to the grass. Moss needs this very letter!"
   play(tab, "d")
   expect message(tab) == "Moss got too hungry."
+}
+
+test "the keys feed, digest and drop, and one that's held down acts once" {
+  tab = open_game()
+  for key in ["1", "2", "3", "1", "4", "d", "1", "q"] { tab.press(key) }
+  expect words(tab) == ["", "T", "T", "O"] and message(tab) == "Pip digested SET."
+  tab.key_down("d")
+  tab.key_repeat("d")
+  tab.key_up("d")
+  expect tally(tab) == "83 left today, 2 dropped"
 }

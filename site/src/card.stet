@@ -1,6 +1,7 @@
 // The card under each chick, which has its figures and its buttons.
 import icons { Icon }
 import ./game { Beak, Game, Move }
+import ./keys
 import ./wording { capital, is_in_danger }
 
 pub view Card(game: Game, beak: Beak, on.move: Move) {
@@ -61,6 +62,7 @@ view Buttons(game: Game, beak: Beak, on.move: Move) {
       on.click={on.move(:feed(beak))}
     >
       "Feed {game.letter().map(capital) else ""}"
+      <kbd>{keys.feed_key(beak)}</kbd>
     </button>
     <button
       class="digest"
@@ -68,7 +70,10 @@ view Buttons(game: Game, beak: Beak, on.move: Move) {
       aria-disabled={not game.allows(:digest(beak))}
       on.click={on.move(:digest(beak))}
     >
-      if feathers > 0 { "Digest +{feathers}" } else { "Digest" }
+      <span>
+        if feathers > 0 { "Digest +{feathers}" } else { "Digest" }
+      </span>
+      <kbd>{keys.digest_key(beak)}</kbd>
     </button>
   </div>
 }

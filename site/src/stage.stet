@@ -1,5 +1,8 @@
-// The canvas, and its frame loop.
+// The canvas, with its frame loop and its pointer.
 import browser
+import ./game { Beak }
+import ./scene/geometry { Point }
+import ./scene/gesture { Zone, move_for, zone_at }
 import ./scene/layout { Layout }
 import ./scene/motion { Motion }
 import ./scene/paint { Pen }
@@ -10,18 +13,49 @@ import ./wording
 // Every animation is over within this many seconds.
 const at_rest = 10.0
 
+data Press { pointer_id: Int, start: Zone, served_count: Int }
+
+var last_press: Press? = none
+var pointer = Point { x: 0.0, y: 0.0 }
+var zone = Zone.sky
+
+// A press is about one letter, so it lapses if that's served in some other way, such as by a key.
+live press = if @last_press?.served_count == session.game.served.size { @last_press } else { none }
+live is_dragging = @press?.start == :robin and session.game.allows(:drop)
+live aim: Beak? = if @zone is :chick(beak) { beak } else { none }
+
+fn follow(event: PointerEvent) {
+  if @press is some(press) and press.pointer_id != event.id { return }
+  layout = Layout(event.width, event.height)
+  @pointer = Point { x: event.x / layout.scale, y: event.y / layout.scale }
+  @zone = zone_at(layout, @pointer)
+}
+
+fn begin_press(event: PointerEvent) {
+  if event.button != 0 or @press is not none { return }
+  follow(event)
+  @last_press = Press { pointer_id: event.id, start: @zone, served_count: session.game.served.size }
+}
+
+fn end_press(event: PointerEvent) {
+  if @last_press?.pointer_id != event.id { return }
+  follow(event)
+  start = @press?.start else :sky
+  @last_press = none
+  if move_for(start, @zone) is some(move) { session.play(move) }
+}
+
 // Gives the canvas a pixel for each of the screen's, and scales the pen to the scene's units.
 fn fit(canvas: HTMLCanvasElement, pen: Pen) -> Layout {
-  (across, down) = (F64(canvas.client_width), F64(canvas.client_height))
   density = min(window.device_pixel_ratio, 2.0)
-  (width, height) =
-    ((across * density).to_int_clamped(0, 16_384), (down * density).to_int_clamped(0, 16_384))
+  width = (F64(canvas.client_width) * density).to_int_clamped(0, 16_384)
+  height = (F64(canvas.client_height) * density).to_int_clamped(0, 16_384)
   if canvas.width != width or canvas.height != height {
     canvas.width = width
     canvas.height = height
   }
 
-  layout = Layout(across, down)
+  layout = Layout(F64(canvas.client_width), F64(canvas.client_height))
   pen.set_transform(density * layout.scale, 0, 0, density * layout.scale, 0, 0)
   layout
 }
@@ -29,30 +63,27 @@ fn fit(canvas: HTMLCanvasElement, pen: Pen) -> Layout {
 fn animate(canvas: HTMLCanvasElement) {
   pen = canvas.get_context("2d") else return
   var motion = Motion {}
-
-  // A long first step brings everything to rest, so that a game doesn't open in mid-flight.
-  motion.advance(session.game, fit(canvas, pen), none, at_rest)
-  var last_frame = await Window.next_frame()
+  var last_time: F64? = none
   loop {
-    now = await Window.next_frame()
+    time = (await Window.next_frame()) / 1000.0
     is_still = Window.matches_media("(prefers-reduced-motion: reduce)")
+
+    // The first step is a long one too, so that a game doesn't open in mid-flight.
+    seconds = if last_time is some(last) and not is_still { time - last } else { at_rest }
+    last_time = time
     layout = fit(canvas, pen)
-    motion.advance(
-      session.game,
-      layout,
-      none,
-      if is_still { at_rest } else { (now - last_frame) / 1000.0 },
-    )
-    last_frame = now
-    clock = if is_still { 0.0 } else { now / 1000.0 }
-    Picture {
+    motion.advance(session.game, layout, if @is_dragging { @pointer } else { none }, seconds)
+    clock = if is_still { 0.0 } else { time }
+    picture = Picture {
       game: session.game,
       motion,
       layout,
       clock,
-      aim: none,
+      aim: @aim,
       refusing: session.refusing,
-    }.draw(pen)
+    }
+
+    picture.draw(pen)
   }
 }
 
@@ -60,6 +91,14 @@ pub view Stage() {
   <canvas
     role="img"
     aria-label={wording.robin_report(session.game)}
+    class.on-robin={@zone == :robin}
+    class.on-chick={@aim is some(beak) and session.game.allows(:feed(beak))}
+    class.dragging={@is_dragging}
     on.mount={await animate(element)}
+    on.pointerdown={begin_press(event)}
+    on.pointermove={follow(event)}
+    on.pointerup={end_press(event)}
+    on.pointercancel={@last_press = none}
+    on.pointerleave={if @press is none { @zone = :sky }}
   ></canvas>
 }

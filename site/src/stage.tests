@@ -1,26 +1,117 @@
-import test_tabs { BrowserTab, css, open_tab, wait }
-import ./game { Beak }
-import ./scene/geometry { Point }
-import ./scene/layout { Layout }
+import test_tabs { BrowserTab, css, wait }
+import ./helpers { message, open_game, play, tally, words }
 
-test "the day starts with a blue sky" with test_tabs {
-  tab = open_tab("/")
-  wait(100ms)
-  sky = tab.color_at(css("canvas"), 1000.0, 90.0)
+with test_tabs
+
+const canvas = css("canvas")
+
+fn layout_of(tab: BrowserTab) -> Layout {
+  box = tab.bounding_box(canvas)
+  Layout(box.width, box.height)
+}
+
+fn color_at(tab: BrowserTab, point: Point) -> Int {
+  scale = layout_of(tab).scale
+  color = tab.color_at(canvas, point.x * scale, point.y * scale)
+  (color.r << 16) | (color.g << 8) | color.b
+}
+
+fn point_at(tab: BrowserTab, point: Point) {
+  scale = layout_of(tab).scale
+  tab.point_at(canvas, point.x * scale, point.y * scale)
+}
+
+fn drag(tab: BrowserTab, from: Point, to: Point) {
+  point_at(tab, from)
+  tab.pointer_down()
+  point_at(tab, to)
+  tab.pointer_up()
+}
+
+const tile_color = 0xfff8e7
+
+test "the day starts with a blue sky" {
+  tab = open_game()
+  wait(1s)
+  sky = tab.color_at(canvas, 1000.0, 90.0)
   expect sky.a == 255 and sky.b > 200 and sky.b > sky.r
 }
 
-test "the robin's letter is on a tile, and the chicks sit in their own colors" with test_tabs {
-  tab = open_tab("/")
-  wait(100ms)
-  box = tab.bounding_box(css("canvas"))
-  layout = Layout(box.width, box.height)
-  expect color_at(tab, layout, layout.queue(0.0).moved(24.0, 0.0)) == 0xfff8e7
-  expect Beak.all.map(beak => color_at(tab, layout, layout.seat(beak).moved(0.0, -38.0)))
+test "the robin's letter is on a tile, and the chicks sit in their own colors" {
+  tab = open_game()
+  wait(1s)
+  scene = layout_of(tab)
+  expect color_at(tab, scene.queue(0.0).moved(24.0, 0.0)) == tile_color
+  expect Beak.all.map(beak => color_at(tab, scene.seat(beak).moved(0.0, -38.0)))
     == [0xffd45e, 0xffab91, 0xb5d97a, 0x9fd0f0]
 }
 
-fn color_at(tab: BrowserTab, layout: Layout, point: Point) -> Int {
-  color = tab.color_at(css("canvas"), point.x * layout.scale, point.y * layout.scale)
-  (color.r << 16) | (color.g << 8) | color.b
+test "only a chick that takes the letter opens its beak, and only a finished word is gold" {
+  tab = open_game()
+  scene = layout_of(tab)
+  play(tab, "13d1dd1")
+  wait(2s)
+
+  // Pip has SET and Moss has T. The letter is A, and nothing begins with SETA.
+  throats = Beak.all.map(beak => color_at(tab, scene.seat(beak).moved(0.0, -11.0)) == 0x9c2a34)
+  expect throats == [false, true, true, true]
+  bubbles = Beak.all.map(beak => color_at(tab, scene.bubble(beak).moved(0.0, -19.0)))
+  expect bubbles == [0xffd75e, 0xffffff, 0xffffff, 0xffffff]
+}
+
+test "each dropped letter lies in the grass" {
+  tab = open_game()
+  scene = layout_of(tab)
+  play(tab, "d1d")
+  wait(2s)
+  tiles = [0, 1, 2].map(i => color_at(tab, scene.litter(i).moved(0.0, -9.0)) == tile_color)
+  expect tiles == [true, true, false]
+}
+
+test "a chick is fed by a click, or by dragging the letter to it" {
+  tab = open_game()
+  scene = layout_of(tab)
+  drag(tab, scene.seat(:tuck), scene.seat(:tuck))
+  drag(tab, scene.queue(0.0), scene.seat(:dot))
+  drag(tab, scene.bubble(:pip), scene.bubble(:pip))
+  expect words(tab) == ["T", "S", "", "T"]
+  drag(tab, scene.queue(0.0), scene.litter(5))
+  expect message(tab) == "E fell to the grass."
+}
+
+test "a press that slips off, or ends in the sky, or is on the grass, does nothing" {
+  tab = open_game()
+  scene = layout_of(tab)
+  drag(tab, scene.seat(:tuck), scene.seat(:moss))
+  drag(tab, scene.queue(0.0), scene.queue(3.0))
+  drag(tab, scene.queue(0.0), scene.litter(0).moved(0.0, 100.0))
+  drag(tab, scene.litter(0), scene.litter(0))
+  point_at(tab, scene.seat(:pip))
+  tab.right_click(canvas)
+  expect tally(tab) == "91 left today, 0 dropped"
+}
+
+test "a letter that's played by a key during a drag isn't followed by the next one" {
+  tab = open_game()
+  scene = layout_of(tab)
+  point_at(tab, scene.queue(0.0))
+  tab.pointer_down()
+  point_at(tab, scene.seat(:dot))
+  tab.press("1")
+  tab.pointer_up()
+  expect words(tab) == ["S", "", "", ""]
+}
+
+test "an interrupted touch feeds nobody, and nor does a second finger" {
+  tab = open_game()
+  scene = layout_of(tab)
+  (pip, dot) = (scene.seat(:pip), scene.seat(:dot))
+  tab.finger_down(canvas, pip.x * scene.scale, pip.y * scene.scale)
+  tab.cancel_touch()
+  expect words(tab) == ["", "", "", ""]
+  tab.finger_down(canvas, pip.x * scene.scale, pip.y * scene.scale)
+  tab.finger_down(canvas, dot.x * scene.scale, dot.y * scene.scale, finger: 2)
+  tab.finger_up(finger: 2)
+  tab.finger_up()
+  expect words(tab) == ["S", "", "", ""]
 }
