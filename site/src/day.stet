@@ -49,6 +49,16 @@ pub fn Day.new(seed: Int, weather: Weather) -> Day {
 
 pub fn Day.start(self) -> Game { Game(@weather, @supply) }
 
+// Plays the moves from the start, up to the first that's refused.
+pub fn Day.after(self, moves: [Move]) -> Game {
+  var game = @start()
+  for move in moves {
+    game.play(move) catch _ { break }
+  }
+
+  game
+}
+
 fn next_word(edit words: List<Text>) -> Text { words.pop() else panic("the menu is too short") }
 
 fn choose_courses(edit words: List<Text>, weather: Weather) -> List<Course> {

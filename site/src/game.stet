@@ -29,6 +29,7 @@ pub type Game {
   pub readonly weather: Weather,
   supply: List<Letter>,
   pub readonly served: List<Serving>,
+  pub readonly moves: List<Move>,
   chicks: [Chick; 4],
 }
   // The letters are served in order, and none is skipped or served twice.
@@ -42,7 +43,7 @@ spec fn served_to(served: [Serving], beak: Beak) -> [u8] {
 }
 
 pub fn Game.new(weather: Weather, supply: [Letter]) -> Game {
-  Game { weather, supply, served: [], chicks: [Chick(), Chick(), Chick(), Chick()] }
+  Game { weather, supply, served: [], moves: [], chicks: [Chick(), Chick(), Chick(), Chick()] }
 }
 
 pub fn Game.chick(self, beak: Beak) -> read Chick { @chicks[Int(beak)] }
@@ -119,7 +120,9 @@ pub fn Game.play(edit self, move: Move) {
   claim succeeds == old @allows(move)
   claim if fails { identical(self, old self) }
   claim @weather == old @weather and @supply == old @supply
-  claim if succeeds { follows(old self, move, self) }
+  claim if succeeds {
+    follows(old self, move, self) and @moves == old @moves + [move]
+  }
 
   // No move takes a feather away, or disturbs a chick that has flown.
   claim every beak: Beak { @chick(beak).feathers() >= old @chick(beak).feathers() }
@@ -133,6 +136,8 @@ pub fn Game.play(edit self, move: Move) {
     :digest(beak) => @chicks[Int(beak)].digest()
     :drop => @serve(none)
   }
+
+  @moves.push(move)
 }
 
 // What each move does.

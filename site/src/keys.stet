@@ -17,21 +17,21 @@ pub table digest_key(beak: Beak) -> Keys {
 }
 
 pub const drop_key: Keys = "d"
+pub const take_back_key: Keys = "z"
 
-pub fn commands() -> List<Command<Move>> {
-  var all = List<Command<Move>>()
-  for beak in Beak.all {
-    all.push(Command { id: Move.feed(beak), label: "Feed {beak.label}", keys: feed_key(beak) })
-  }
+pub type Action = play(Move) | take_back
 
-  for beak in Beak.all {
-    all.push(Command {
-      id: Move.digest(beak),
-      label: "Digest for {beak.label}",
-      keys: digest_key(beak),
-    })
-  }
+fn command(action: Action, label: Str, keys: Keys) -> Command<Action> {
+  Command { id: action, label, keys }
+}
 
-  all.push(Command { id: Move.drop, label: "Drop the letter", keys: drop_key })
-  all
+pub fn commands() -> List<Command<Action>> {
+  Beak.all.map(beak => command(:play(:feed(beak)), "Feed {beak.label}", feed_key(beak)))
+    + Beak.all.map(
+      beak => command(:play(:digest(beak)), "Digest for {beak.label}", digest_key(beak))
+    )
+    + [
+      command(:play(:drop), "Drop the letter", drop_key),
+      command(:take_back, "Take back a move", take_back_key),
+    ]
 }

@@ -42,7 +42,7 @@ fn end_press(event: PointerEvent) {
   follow(event)
   start = @press?.start else :sky
   @last_press = none
-  if move_for(start, @zone) is some(move) { session.play(move) }
+  if move_for(start, @zone) is some(move) { session.make_move(move) }
 }
 
 // Gives the canvas a pixel for each of the screen's, and scales the pen to the scene's units.

@@ -21,7 +21,9 @@ pub fn robin_report(game: Game) -> Text {
 }
 
 // Describes the move that has just been made.
-pub fn move_report(game: Game, move: Move) -> Text {
+pub fn report(game: Game) -> Text {
+  move =
+    game.moves.last() else return "Give the robin's letter to a chick, and build each one a word."
   if game.ending() is some(ending) { return ending_report(ending) }
   news = match move {
     :feed(beak) => meal_report(game, beak)
@@ -29,6 +31,10 @@ pub fn move_report(game: Game, move: Move) -> Text {
     :drop => "{in_capitals(game.dropped().last_items(1))} fell to the grass."
   }
 
+  with_warning(news, game)
+}
+
+pub fn with_warning(news: Str, game: Game) -> Text {
   if warning(game) is some(warning) { "{news} {warning}" } else { news }
 }
 

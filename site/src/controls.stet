@@ -1,0 +1,51 @@
+// The row under the cards, with the day's counts and the moves that aren't about one chick.
+import icons { Icon }
+import widgets/dialog
+import ./keys
+import ./session
+import ./wording { capital }
+
+pub fn ask_to_start_again() {
+  is_sure = session.game.ending() == :fledged
+    or await dialog.confirm(
+      "Start this day again?",
+      detail: "The robin will bring the same letters.",
+      accept: "Yes, start again",
+    )
+  if is_sure { session.start_again() }
+}
+
+pub view Controls() {
+  game = session.game
+
+  <div class="controls">
+    <p class="tally">
+      <span><b>{game.letters_left()}</b>" left today"</span>
+      <span><b>{game.dropped().size}</b>" dropped"</span>
+    </p>
+    <button
+      aria-label="Start again"
+      disabled={game.moves.is_empty()}
+      on.click={await ask_to_start_again()}
+    >
+      <Icon name={icons.rotate_ccw}/><span class="wide-only">"Start again"</span>
+    </button>
+    <button
+      aria-label="Take back"
+      disabled={not session.can_take_back}
+      on.click={session.take_back()}
+    >
+      <Icon name={icons.undo_2}/><span class="wide-only">"Take back"</span>
+      <kbd>{keys.take_back_key}</kbd>
+    </button>
+    <button
+      class="drop"
+      aria-label="Drop the letter"
+      aria-disabled={not game.allows(:drop)}
+      on.click={session.make_move(:drop)}
+    >
+      <Icon name={icons.arrow_down_to_line}/>"Drop {game.letter().map(capital) else ""}"
+      <kbd>{keys.drop_key}</kbd>
+    </button>
+  </div>
+}

@@ -1,0 +1,56 @@
+// What the player has done at each nest, and the stars that it has earned.
+import json { Json }
+import time { Date }
+import ./day { Day }
+import ./game { Beak, Game }
+import ./notation { read_moves, write_moves }
+import ./weather { Weather }
+
+// Each date has a nest for each weather, which is the same for everyone.
+pub data Nest { date: Date, weather: Weather }
+
+pub fn Nest.day(self) -> Day { Day(@date.day_number(), @weather) }
+
+fn Nest.key(self) -> Text { "{@date} {@weather.name}" }
+
+pub const thrifty_drops = 8
+
+pub type Star = fledged | thrifty | unaided
+pub type StarCount = Int where 0 <= it <= 3
+
+pub fn stars(game: Game, take_backs: Int) -> List<Star> {
+  claim result.size <= 3
+  claim result.has(:fledged) == every beak: Beak { game.has_fledged(beak) }
+  claim result.has(:thrifty) == (result.has(:fledged) and game.dropped().size <= 8)
+  claim result.has(:unaided) == (result.has(:fledged) and take_backs == 0)
+
+  if game.ending() != :fledged { return [] }
+  var earned: List<Star> = [:fledged]
+  if game.dropped().size <= thrifty_drops { earned.push(:thrifty) }
+  if take_backs == 0 { earned.push(:unaided) }
+  earned
+}
+
+// Only the moves are saved, and the game is played again from them. So whatever is in storage, the
+// game on the screen has kept the rules.
+pub data Attempt { moves: Text = "", take_backs: Size = 0, best_stars: StarCount = 0 }
+Attempt is Json
+
+pub fn Attempt.game(self, day: Day) -> Game { day.after(read_moves(@moves)) }
+
+pub type Journal { attempts: Map<Text, Attempt> = Map() }
+pub Journal is Json
+
+pub fn Journal.new() -> Journal { Journal {} }
+
+pub fn Journal.attempt(self, nest: Nest) -> Attempt { @attempts.get(nest.key()) else Attempt {} }
+
+pub fn Journal.record(edit self, nest: Nest, game: Game, take_backs: Size) {
+  // Playing again never costs a star that was earned, at this nest or any other.
+  claim every key, attempt in old @attempts {
+    @attempts.get(key) is some(now) and now.best_stars >= attempt.best_stars
+  }
+
+  best_stars = max(@attempt(nest).best_stars, stars(game, take_backs).size)
+  @attempts[nest.key()] = Attempt { moves: write_moves(game.moves), take_backs, best_stars }
+}

@@ -1,0 +1,26 @@
+import ./game { Move }
+
+const monday = Nest { date: Date { year: 2027, month: 3, day: 1 }, weather: :sunny }
+
+test "a nest keeps its best stars when it's played again" {
+  day = monday.day()
+  var journal = Journal()
+  journal.record(monday, day.after(day.plan), 2)
+  expect journal.attempt(monday).best_stars == 2
+  journal.record(monday, day.start(), 0)
+  expect journal.attempt(monday) == Attempt { best_stars: 2 }
+  journal.record(monday, day.after(day.plan), 0)
+  expect journal.attempt(monday).best_stars == 3
+  expect journal.attempt(Nest { ..monday, weather: :breezy }) == Attempt {}
+}
+
+test "any game comes back from the journal as it was" (moves: List<Move>) {
+  day = monday.day()
+  var game = day.start(), journal = Journal()
+  for move in moves {
+    if game.allows(move) { game.play(move) }
+  }
+
+  journal.record(monday, game, 0)
+  expect journal.attempt(monday).game(day) == game
+}

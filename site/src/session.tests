@@ -1,0 +1,63 @@
+import test_tabs { css }
+import ./helpers { message, open_game, play, tally, words }
+
+with test_tabs
+
+test "a game is still there after a reload" {
+  tab = open_game()
+  play(tab, "12d1")
+  tab.reload()
+  expect words(tab) == ["SE", "T", "", ""] and tally(tab) == "87 left today, 1 dropped"
+  expect message(tab) == "Pip has SE."
+}
+
+test "taking back undoes a digestion, a meal or a drop, and stops at the start" {
+  tab = open_game()
+  play(tab, "1dd1dd1q")
+  tab.click("Take back")
+  expect words(tab)[0] == "SET" and tab.name_of(css(".pip .feathers")) == "0 of 4 feathers"
+  tab.press("z")
+  tab.press("z")
+  expect words(tab)[0] == "SE" and tally(tab) == "86 left today, 3 dropped"
+  expect tab.texts(css(".strength b")) == ["19", "15", "15", "15"]
+  for _ in 0..6 { tab.press("z") }
+  expect tally(tab) == "91 left today, 0 dropped" and tab.is_disabled("Take back")
+}
+
+test "starting again asks first, and the keys do nothing meanwhile" {
+  tab = open_game()
+  play(tab, "1d")
+  tab.click("Start again")
+  tab.press("d")
+  tab.press("escape")
+  expect tally(tab) == "89 left today, 1 dropped"
+  tab.click("Start again")
+  tab.click("Yes, start again")
+  expect tally(tab) == "91 left today, 0 dropped" and words(tab) == ["", "", "", ""]
+}
+
+test "two tabs take turns at one game, and no letter is served twice" {
+  (first, second) = (open_game(), open_game())
+  play(first, "1")
+  play(second, "2")
+  play(first, "3")
+  for tab in [first, second] { expect words(tab) == ["S", "T", "T", ""] }
+}
+
+test "the game goes on when nothing can be saved" {
+  tab = open_game()
+  tab.set_storage_full(true)
+  for key in ["1", "2", "3"] { tab.press(key) }
+  expect words(tab) == ["S", "T", "T", ""]
+}
+
+test "a saved game is played only as far as the rules allow" {
+  tab = open_game()
+  tab.store(:local, "journal", `{"attempts":{"2027-03-01 sunny":{"moves":"11123"}}}`)
+  expect words(tab) == ["ST", "", "", ""]
+  play(tab, "4")
+  expect words(tab) == ["ST", "", "", "T"]
+  tab.store(:local, "journal", "not a journal")
+  tab.reload()
+  expect tally(tab) == "91 left today, 0 dropped"
+}
