@@ -1,9 +1,11 @@
 import widgets/dialog
 import widgets/shortcuts
+import widgets/toasts
 import ./card { Card }
 import ./controls { Controls }
 import ./game { Beak }
 import ./keys
+import ./outcome { Outcome }
 import ./session
 import ./stage { Stage }
 
@@ -24,14 +26,19 @@ view Page() {
     <header><h1>"Four Hungry Beaks"</h1></header>
     <div class="stage"><Stage/></div>
     <div class="deck">
-      <div class="cards">
-        for beak in Beak.all {
-          <Card game={session.game} beak={beak} on.move={session.make_move(value)}/>
-        }
-      </div>
+      if session.game.ending() is some(ending) { <Outcome ending={ending}/> } else { <Cards/> }
       <p class="message" role="status">{session.message}</p>
       <Controls/>
     </div>
     <dialog.ConfirmDialog/>
+    <toasts.ToastList/>
   </main>
+}
+
+view Cards() {
+  <div class="cards">
+    for beak in Beak.all {
+      <Card game={session.game} beak={beak} on.move={session.make_move(value)}/>
+    }
+  </div>
 }

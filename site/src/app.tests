@@ -7,7 +7,7 @@ test "a letter goes to the chosen chick, and the others grow hungrier" {
   tab = open_game()
   expect tab.name_of(css("canvas")) == "The robin holds S. Next come T T E."
   expect tally(tab) == "91 left today, 0 dropped"
-  play(tab, "313")
+  for button in ["Feed Moss", "Feed Pip", "Feed Moss"] { tab.click(button) }
   expect words(tab) == ["T", "", "ST", ""]
   expect tab.texts(css(".strength b")) == ["19", "17", "20", "17"]
   expect tab.name_of(css("canvas")) == "The robin holds E. Next come O S T."
@@ -19,7 +19,7 @@ test "a chick refuses a letter that begins no word, and the page says why" {
   play(tab, "33")
   expect Beak.all.map(beak => tab.attribute("Feed {beak.label}", "aria-disabled") == "true")
     == [false, false, true, false]
-  play(tab, "3")
+  tab.click("Feed Moss")
   expect message(tab) == "No listed word begins with STT."
   play(tab, "e")
   expect message(tab) == "ST isn't a listed word yet."
@@ -38,14 +38,15 @@ test "a finished word can be extended, and is then a bigger meal" {
   expect message(tab) == "No listed word begins with SETA. Digest SET to make room."
   play(tab, "ddddddd1")
   expect tab.texts(css(".pip .digest span")) == ["Digest +2"]
-  play(tab, "q")
+  tab.click("Digest for Pip")
   expect message(tab).starts_with("Pip digested SETT.") and words(tab)[0] == ""
   expect tab.name_of(css(".pip .feathers")) == "2 of 4 feathers" and tab.count(css(".grown")) == 2
 }
 
 test "a dropped letter is counted, and neglected chicks are marked until one is too hungry" {
   tab = open_game()
-  play(tab, "124d")
+  play(tab, "124")
+  tab.click("Drop the letter")
   expect message(tab) == "E fell to the grass." and tally(tab) == "87 left today, 1 dropped"
   play(tab, "d".repeat(11))
   expect tab.count(css(".in-danger")) == 0

@@ -2,7 +2,6 @@
 //
 //     s t t e o s t a o r r n k a t i r c r b r a b a l m i a o n d h r k v e e r r o n
 import test_tabs { BrowserTab, css, open_blank_tab }
-import ./game { Beak, Move }
 
 // Tests paint the canvas without a GPU, so they're much quicker with few frames.
 pub fn open_game() -> BrowserTab {
@@ -12,13 +11,20 @@ pub fn open_game() -> BrowserTab {
   tab
 }
 
-// Makes moves with the buttons. 1 to 4 feed a chick, q, w, e and r digest, and d drops.
-pub fn play(tab: BrowserTab, moves: Str) {
-  for move in moves.bytes {
-    if "1234".find(move) is some(i) { tab.click("Feed {Beak.all[i].label}") }
-    if "qwer".find(move) is some(i) { tab.click("Digest for {Beak.all[i].label}") }
-    if move == 'd' { tab.click("Drop the letter") }
-  }
+// These fledge the brood on tern and river, stoat and bark, stork and almond, and air, crab and
+// heron.
+pub const winning_moves = "313132242311q3e22w44r412444r33312333e422w14141q44r"
+
+// Opens a sunny game in which these moves have been made.
+pub fn resume(moves: Str) -> BrowserTab {
+  tab = open_game()
+  tab.store(:local, "journal", `{"attempts":{"2027-03-01 sunny":{"moves":"` + moves + `"}}}`)
+  tab
+}
+
+// Presses keys. 1 to 4 feed a chick, q, w, e and r digest, d drops and z takes back.
+pub fn play(tab: BrowserTab, keys: Str) {
+  for key in keys.chars { tab.press("{key}") }
 }
 
 pub fn message(tab: BrowserTab) -> Text { tab.texts(css(".message")).join("") }

@@ -1,5 +1,5 @@
 import test_tabs { css }
-import ./helpers { message, open_game, play, tally, words }
+import ./helpers { message, open_game, play, resume, tally, words }
 
 with test_tabs
 
@@ -52,8 +52,7 @@ test "the game goes on when nothing can be saved" {
 }
 
 test "a saved game is played only as far as the rules allow" {
-  tab = open_game()
-  tab.store(:local, "journal", `{"attempts":{"2027-03-01 sunny":{"moves":"11123"}}}`)
+  tab = resume("11123")
   expect words(tab) == ["ST", "", "", ""]
   play(tab, "4")
   expect words(tab) == ["ST", "", "", "T"]

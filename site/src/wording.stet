@@ -1,6 +1,7 @@
 // What the page says about the game.
 import ./chick { Letter }
-import ./game { Beak, Ending, Game, Move, Refusal }
+import ./game { Beak, Ending, Game, Refusal }
+import ./journal { Nest, Star, thrifty_drops }
 
 // A chick with this much strength, or less, is in danger.
 pub const low_strength = 4
@@ -109,4 +110,44 @@ pub fn refusal_report(game: Game, refusal: Refusal) -> Text {
       }
     }
   }
+}
+
+pub fn failure_report(game: Game, ending: Ending) -> Text {
+  fledged = Beak.all.count(beak => game.has_fledged(beak))
+  cause = if ending is :too_hungry(beak) {
+    "{game.weather.patience} letters in a row passed {beak.label} by"
+  } else {
+    "The robin ran out of letters"
+  }
+
+  "{cause}, and {fledged} of the 4 had fledged."
+}
+
+pub fn star_goal(star: Star) -> Text {
+  match star {
+    :fledged => "Fledge all four"
+    :thrifty => "Drop {thrifty_drops} or fewer"
+    :unaided => "Take nothing back"
+  }
+}
+
+pub fn star_row(count: Int) -> Text { "★".repeat(count) + "☆".repeat(3 - count) }
+
+table square(eater: Beak?) -> Str {
+  some(:pip)  => "🟨"
+  some(:tuck) => "🟧"
+  some(:moss) => "🟩"
+  some(:dot)  => "🟦"
+  none        => "⬛"
+}
+
+// A square for each letter, in the color of the chick that swallowed it.
+pub fn result_to_share(nest: Nest, game: Game, star_count: Int) -> Text {
+  var text = "Four Hungry Beaks, {nest.date}, {nest.weather.label} {star_row(star_count)}"
+  for row in game.served.chunks(12) {
+    text.add("\n")
+    for serving in row { text.add(square(serving.eater)) }
+  }
+
+  text
 }

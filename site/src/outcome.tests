@@ -1,0 +1,61 @@
+import test_tabs { BrowserTab, css }
+import ./helpers { open_game, play, resume, tally, winning_moves }
+
+with test_tabs
+
+fn earned(tab: BrowserTab) -> List<Text> { tab.texts(css(".stars .earned")) }
+
+test "three fledglings aren't enough, and the fourth wins the day" {
+  set_time_limit(120s)
+  tab = open_game()
+  play(tab, winning_moves[..winning_moves.size - 1])
+  expect tab.texts(css(".flown"))
+    == ["Fledged! tern, river", "Fledged! stoat, bark", "Fledged! stork, almond"]
+  expect tab.count(css(".outcome")) == 0
+    and tab.has_text(css(".message"), "HERON is enough for Dot")
+  play(tab, "r")
+  expect tab.texts(css(".outcome h2")) == ["All four have fledged!"]
+  expect earned(tab)
+    == ["Earned: Fledge all four", "Earned: Drop 8 or fewer", "Earned: Take nothing back"]
+  play(tab, "d1z")
+  expect tally(tab) == "50 left today, 0 dropped" and earned(tab).size == 3
+}
+
+test "taking a move back costs a star, even after a reload" {
+  tab = resume(winning_moves[..winning_moves.size - 1])
+  play(tab, "z4")
+  tab.reload()
+  play(tab, "r")
+  expect earned(tab) == ["Earned: Fledge all four", "Earned: Drop 8 or fewer"]
+  tab.click("Copy result")
+  expect tab.copied() == """
+    Four Hungry Beaks, 2027-03-01, Sunny ★★☆
+    🟩🟨🟩🟨🟩🟧🟧🟦🟧🟩🟨🟨
+    🟩🟧🟧🟦🟦🟦🟨🟧🟦🟦🟦🟩
+    🟩🟩🟨🟧🟩🟩🟩🟦🟧🟧🟨🟦
+    🟨🟦🟨🟦🟦
+    """
+}
+
+test "a lost day says why, and can be taken back or tried again" {
+  tab = resume("1" + "d".repeat(19))
+  expect tab.texts(css(".outcome h2")) == ["Tuck got too hungry."]
+  expect tab.is_visible("20 letters in a row passed Tuck by, and 0 of the 4 had fledged.")
+  tab.click("Take back a move")
+  expect tab.texts(css(".strength b")) == ["2", "1", "1", "1"]
+  play(tab, "d")
+  tab.click("Try again")
+  tab.click("Yes, start again")
+  expect tally(tab) == "91 left today, 0 dropped"
+}
+
+test "night falls when the last letter has gone" {
+  tab = resume(
+    "dddddd4321ddddd32d4dd1dd3ed24d1qd3dd421dd3dd21dd3dd4dd23ew1qdd4rdd31ddddd3d1ddddddddd3d1qdddddd1d"
+  )
+  expect tab.name_of(css("canvas")) == "The robin holds T. It's the last letter."
+  play(tab, "d")
+  expect tab.texts(css(".outcome h2")) == ["Night fell on the nest."]
+  expect tab.is_visible("The robin ran out of letters, and 2 of the 4 had fledged.")
+  expect tally(tab) == "0 left today, 59 dropped"
+}
