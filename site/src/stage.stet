@@ -3,6 +3,7 @@ import browser
 import ./game { Beak }
 import ./scene/geometry { Point }
 import ./scene/gesture { Zone, move_for, zone_at }
+import ./scene/layers { Layers, fit }
 import ./scene/layout { Layout }
 import ./scene/motion { Motion }
 import ./scene/paint { Pen }
@@ -45,46 +46,44 @@ fn end_press(event: PointerEvent) {
   if move_for(start, @zone) is some(move) { session.make_move(move) }
 }
 
-// Gives the canvas a pixel for each of the screen's, and scales the pen to the scene's units.
-fn fit(canvas: HTMLCanvasElement, pen: Pen) -> Layout {
-  density = min(window.device_pixel_ratio, 2.0)
-  width = (F64(canvas.client_width) * density).to_int_clamped(0, 16_384)
-  height = (F64(canvas.client_height) * density).to_int_clamped(0, 16_384)
-  if canvas.width != width or canvas.height != height {
-    canvas.width = width
-    canvas.height = height
-  }
-
-  layout = Layout(F64(canvas.client_width), F64(canvas.client_height))
-  pen.set_transform(density * layout.scale, 0, 0, density * layout.scale, 0, 0)
-  layout
+fn measure(canvas: HTMLCanvasElement) -> Layout {
+  Layout(F64(canvas.client_width), F64(canvas.client_height))
 }
 
+fn density() -> F64 { min(window.device_pixel_ratio, 2.0) }
+
 fn animate(canvas: HTMLCanvasElement) {
-  pen = canvas.get_context("2d") else return
+  var layers = Layers(measure(canvas), density())
+  var pen = fit(canvas, layers.layout, layers.density)
   var motion = Motion {}
   var last_time: F64? = none
   loop {
     time = (await Window.next_frame()) / 1000.0
-    is_still = Window.matches_media("(prefers-reduced-motion: reduce)")
-
-    // The first step is a long one too, so that a game doesn't open in mid-flight.
-    seconds = if last_time is some(last) and not is_still { time - last } else { at_rest }
-    last_time = time
-    layout = fit(canvas, pen)
-    motion.advance(session.game, layout, if @is_dragging { @pointer } else { none }, seconds)
-    clock = if is_still { 0.0 } else { time }
-    picture = Picture {
-      game: session.game,
-      motion,
-      layout,
-      clock,
-      aim: @aim,
-      refusing: session.refusing,
+    if measure(canvas) != layers.layout or density() != layers.density {
+      layers = Layers(measure(canvas), density())
+      pen = fit(canvas, layers.layout, layers.density)
     }
 
-    picture.draw(pen)
+    // The first step is a long one too, so that a game doesn't open in mid-flight.
+    is_still = Window.matches_media("(prefers-reduced-motion: reduce)")
+    seconds = if last_time is some(last) and not is_still { time - last } else { at_rest }
+    last_time = time
+    motion.advance(session.game, layers.layout, if @is_dragging { @pointer } else { none }, seconds)
+    draw_frame(pen, layers, motion, if is_still { 0.0 } else { time })
   }
+}
+
+fn draw_frame(pen: Pen, layers: Layers, motion: Motion, clock: F64) {
+  picture = Picture {
+    game: session.game,
+    motion,
+    layout: layers.layout,
+    clock,
+    aim: @aim,
+    refusing: session.refusing,
+  }
+
+  picture.draw(pen, layers)
 }
 
 pub view Stage() {

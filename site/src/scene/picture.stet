@@ -4,6 +4,7 @@ import math { tau }
 import ../game { Beak, Game }
 import ./bird { Bird }
 import ./geometry { Point, blend, scatter }
+import ./layers { Layers }
 import ./layout { Layout }
 import ./lettering { draw_tile }
 import ./motion { Motion }
@@ -26,18 +27,16 @@ pub data Picture {
   refusing: Beak?,
 }
 
-pub fn Picture.draw(self, pen: Pen) {
+pub fn Picture.draw(self, pen: Pen, layers: Layers) {
   sway = (@clock * (0.6 + 0.4 * wind(@game.weather))).sin()
   Sky { weather: @game.weather, hour: @motion.hour, clock: @clock }.draw(pen, @layout)
-  tree.draw_grass(pen, @layout, sway)
-  tree.draw_branch(pen, @layout, sway)
-  tree.draw_nest_back(pen, @layout)
+  pen.draw_image(layers.back, 0, 0, @layout.width, @layout.height)
+  tree.draw_sprigs(pen, @layout, sway)
   for beak in Beak.all { @bird(beak).draw(pen) }
-  tree.draw_nest_front(pen, @layout)
+  @draw_coming(pen, sway)
+  pen.draw_image(layers.front, 0, 0, @layout.width, @layout.height)
   @draw_litter(pen)
   for beak in Beak.all { @bird(beak).draw_bubble(pen) }
-  @draw_coming(pen, sway)
-  tree.draw_canopy(pen, @layout, sway)
   @draw_tosses(pen)
   @draw_robin_and_letter(pen)
   for beak in Beak.all { @bird(beak).draw_digestion(pen) }

@@ -14,8 +14,7 @@ const nest_depth = 78.0
 
 fn nest_radius(layout: Layout) -> F64 { layout.column * 1.97 }
 
-// `sway` is how far the wind is bending things, from -1 to 1.
-pub fn draw_canopy(pen: Pen, layout: Layout, sway: F64) {
+pub fn draw_canopy(pen: Pen, layout: Layout) {
   for row, color in greens {
     for i in 0..(layout.width / 21.0 + 2.0).to_int_clamped() {
       x = (F64(i) - scatter(i, row)) * 21.0
@@ -23,7 +22,7 @@ pub fn draw_canopy(pen: Pen, layout: Layout, sway: F64) {
       // The leaves hang lower at the sides, to frame the scene.
       edge = ((x - layout.middle()) / layout.middle()).powi(4)
       length = 30.0 + 16.0 * scatter(i, row + 20) + 44.0 * edge - 7.0 * F64(row)
-      angle = pi / 2.0 + scatter(i, row + 30) - 0.5 + 0.07 * sway
+      angle = pi / 2.0 + scatter(i, row + 30) - 0.5
       leaf(pen, Point { x, y: -6.0 }, length, angle, color)
     }
   }
@@ -33,23 +32,28 @@ pub fn draw_canopy(pen: Pen, layout: Layout, sway: F64) {
   }
 }
 
-pub fn draw_branch(pen: Pen, layout: Layout, sway: F64) {
-  root = Point { x: -40.0, y: layout.rim() + 30.0 }
-  tip = Point { x: layout.middle() + nest_radius(layout) + 130.0, y: layout.rim() + 10.0 }
+fn branch_tip(layout: Layout) -> Point {
+  Point { x: layout.middle() + nest_radius(layout) + 130.0, y: layout.rim() + 10.0 }
+}
+
+pub fn draw_branch(pen: Pen, layout: Layout) {
+  tip = branch_tip(layout)
   pen.fill_style = bark
   pen.begin_path()
-  pen.move_to(root.x, root.y - 24.0)
+  pen.move_to(-40, layout.rim() + 6.0)
   pen.quadratic_curve_to(layout.middle(), layout.rim() + 90.0, tip.x, tip.y - 3.0)
   pen.line_to(tip.x, tip.y + 4.0)
-  pen.quadratic_curve_to(layout.middle(), layout.rim() + 140.0, root.x, root.y + 22.0)
+  pen.quadratic_curve_to(layout.middle(), layout.rim() + 140.0, -40, layout.rim() + 52.0)
   pen.fill()
-  for stem in [
-    tip,
-    tip.moved(-55.0, 19.0),
-    Point { x: layout.middle() - nest_radius(layout) - 70.0, y: root.y + 12.0 },
-  ] {
+}
+
+// The leaves on the branch. `sway` is how far the wind is bending them, from -1 to 1.
+pub fn draw_sprigs(pen: Pen, layout: Layout, sway: F64) {
+  tip = branch_tip(layout)
+  left = Point { x: layout.middle() - nest_radius(layout) - 70.0, y: layout.rim() + 42.0 }
+  for stem in [tip, tip.moved(-55.0, 19.0), left] {
     for i in 0..4 {
-      leaf(pen, stem, 44.0 + 14.0 * scatter(i, 41), F64(i) * 0.7 - 2.1 + 0.08 * sway, greens[i % 2])
+      leaf(pen, stem, 44.0 + 14.0 * scatter(i, 41), F64(i) * 0.7 - 2.1 + 0.1 * sway, greens[i % 2])
     }
   }
 }
@@ -94,9 +98,9 @@ pub fn draw_nest_front(pen: Pen, layout: Layout) {
   }
 }
 
-pub fn draw_grass(pen: Pen, layout: Layout, sway: F64) {
+pub fn draw_grass(pen: Pen, layout: Layout) {
   for i in 0..(layout.width / 7.0 + 1.0).to_int_clamped() {
-    angle = -pi / 2.0 + 0.7 * scatter(i, 46) - 0.35 + 0.1 * sway
+    angle = -pi / 2.0 + 0.7 * scatter(i, 46) - 0.35
     root = Point { x: F64(i) * 7.0, y: layout.ground() + 10.0 }
     leaf(pen, root, 18.0 + 15.0 * scatter(i, 47), angle, greens[1 + i % 2], plumpness: 0.25)
   }
