@@ -90,6 +90,12 @@ button > kbd {
 
 .drop { min-width: 7.2em; font-weight: 700 }
 
+dialog { background: var(--cream); color: var(--ink) }
+dialog.modal { display: grid; gap: 12px; width: min(560px, 100vw - 16px); padding: 16px 20px 20px }
+.modal > * { margin: 0 }
+.modal > header { display: flex; align-items: center; justify-content: space-between }
+.modal h2 { margin: 0; font: 700 1.5rem var(--font-heading) }
+
 @media (width < 720px) {
   .message { min-height: 2.5em; font-size: 0.88rem }
   .tally { flex-direction: column; line-height: 1.2 }

@@ -8,7 +8,11 @@ import ./keys
 import ./outcome { Outcome }
 import ./session
 import ./stage { Stage }
+import ./word_list { WordList }
 
+type Popup = word_list(Text)
+
+var popup: Popup? = none
 var listener = shortcuts.Listener()
 
 fn press_key(event: KeyEvent) {
@@ -30,6 +34,11 @@ view Page() {
       <p class="message" role="status">{session.message}</p>
       <Controls/>
     </div>
+    if @popup is some(popup) {
+      match popup {
+        :word_list(letters) => <WordList letters={letters} on.close={@popup = none}/>
+      }
+    }
     <dialog.ConfirmDialog/>
     <toasts.ToastList/>
   </main>
@@ -38,7 +47,7 @@ view Page() {
 view Cards() {
   <div class="cards">
     for beak in Beak.all {
-      <Card game={session.game} beak={beak} on.move={session.make_move(value)}/>
+      <Card game={session.game} beak={beak} on.move={session.make_move(value)} on.look_up={@popup = :word_list(session.game.chick(beak).letters)}/>
     }
   </div>
 }

@@ -38,6 +38,24 @@ h2 { font-size: 1.2rem; line-height: 1.2 }
 .in-danger .bar div { background: #d6301c }
 .in-danger .strength { color: #a81f0f; font-weight: 700 }
 
+.ideas { display: grid; justify-items: center; gap: 0; width: 100%; padding: 1px 0; border-radius: 6px }
+.ideas:hover { background: rgb(58 42 30 / 0.07) }
+
+/* An idea that doesn't fit wraps out of sight, so none is cut in half. */
+.examples {
+  display: flex;
+  flex-wrap: wrap;
+  justify-content: center;
+  gap: 0 10px;
+  height: 22px;
+  overflow: hidden;
+  color: #6b5a48;
+  font: 1.05rem/22px var(--font-heading);
+}
+
+.idea b { color: #b3400c }
+.more { color: #6b5a48; font-size: 0.7rem; line-height: 1.3; text-decoration: underline }
+
 .moves { display: flex; gap: 5px; margin-top: auto }
 
 .moves button {

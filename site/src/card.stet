@@ -1,10 +1,12 @@
 // The card under each chick, which has its figures and its buttons.
 import icons { Icon }
 import ./game { Beak, Game, Move }
+import ./hints
 import ./keys
+import ./lexicon { listed }
 import ./wording { capital, is_in_danger }
 
-pub view Card(game: Game, beak: Beak, on.move: Move) {
+pub view Card(game: Game, beak: Beak, on.move: Move, on.look_up) {
   chick = game.chick(beak)
 
   <section
@@ -21,6 +23,7 @@ pub view Card(game: Game, beak: Beak, on.move: Move) {
     } else {
       <p class="letters sr-only">{chick.letters.upper_ascii()}</p>
       <Strength left={game.strength(beak)} full={game.weather.patience}/>
+      <Ideas game={game} beak={beak} on.look_up={on.look_up()}/>
       <Buttons game={game} beak={beak} on.move={on.move(value)}/>
     }
   </section>
@@ -48,6 +51,28 @@ view Strength(left: Int, full: Int) {
       if left == 0 { "Too hungry" } else { "Feed within " <b>{left}</b> }
     </p>
   </div>
+}
+
+// Each idea has its next letter in bold, since that's the one to watch for.
+view Ideas(game: Game, beak: Beak, on.look_up) {
+  letters = game.chick(beak).letters
+  <button class="ideas plain" aria-label="Words for {beak.label}" on.click={on.look_up()}>
+    if letters == "" {
+      <span class="examples">"any word"</span>
+      <span class="more">"see the list"</span>
+    } else {
+      ideas = hints.ideas(letters, game.in_sight().as_str())
+      <span class="examples">
+        if ideas.is_empty() { "full up" }
+        for idea in ideas.first_items(3) { <Idea word={idea} next={letters.size}/> }
+      </span>
+      <span class="more">{listed.beginning_with(letters).size.with_noun("word", "words")}</span>
+    }
+  </button>
+}
+
+view Idea(word: Str, next: Int) {
+  <span class="idea">{word[..next]}<b>{word[next..next + 1]}</b>{word[next + 1..]}</span>
 }
 
 // A button for a move that's refused can still be pressed, so that the page can say why.

@@ -23,7 +23,7 @@ pub type Refusal =
 // A letter that the robin has let go of. It has no eater if it was dropped.
 pub data Serving { letter: Letter, eater: Beak? }
 
-pub const letters_in_sight = 3
+pub const letters_coming = 3
 
 pub type Game {
   pub readonly weather: Weather,
@@ -58,7 +58,11 @@ pub fn Game.coming(self) -> List<Letter> {
   claim result.size == min(3, max(@letters_left() - 1, 0))
   claim every i, letter in result { letter == @supply[@served.size + 1 + i] }
 
-  @supply[min(@served.size + 1, @supply.size)..].first_items(letters_in_sight).list()
+  @supply[min(@served.size + 1, @supply.size)..].first_items(letters_coming).list()
+}
+
+pub fn Game.in_sight(self) -> List<Letter> {
+  if @letter() is some(letter) { [letter] + @coming() } else { [] }
 }
 
 pub fn Game.dropped(self) -> List<Letter> {

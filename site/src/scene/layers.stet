@@ -35,6 +35,6 @@ pub fn fit(canvas: HTMLCanvasElement, layout: Layout, density: F64) -> Pen {
   canvas.width = (layout.width * scale).round().to_int_clamped(1, 16_384)
   canvas.height = (layout.height * scale).round().to_int_clamped(1, 16_384)
   pen = canvas.get_context("2d") else panic("the browser has no 2D canvas")
-  pen.scale(scale, scale)
+  pen.scale(F64(canvas.width) / layout.width, F64(canvas.height) / layout.height)
   pen
 }
