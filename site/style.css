@@ -30,7 +30,9 @@ main > header {
   padding: 8px 16px 4px;
 }
 
-h1 { margin: 0; font-size: clamp(1.1rem, 4.6vw, 1.6rem); white-space: nowrap }
+.nest span:has(> svg) { line-height: 0 }
+
+h1 { margin: 0 auto 0 0; font-size: clamp(1rem, 4.6vw, 1.6rem); white-space: nowrap }
 
 .stage { position: relative }
 

@@ -1,6 +1,8 @@
+import icons { Icon }
 import widgets/dialog
 import widgets/shortcuts
 import widgets/toasts
+import ./calendar { Calendar, date_label, weather_icon }
 import ./card { Card }
 import ./controls { Controls }
 import ./game { Beak }
@@ -10,7 +12,7 @@ import ./session
 import ./stage { Stage }
 import ./word_list { WordList }
 
-type Popup = word_list(Text)
+type Popup = calendar | word_list(Text)
 
 var popup: Popup? = none
 var listener = shortcuts.Listener()
@@ -27,8 +29,8 @@ fn press_key(event: KeyEvent) {
 
 view Page() {
   <main class="light" on.keydown={press_key(event)}>
-    <header><h1>"Four Hungry Beaks"</h1></header>
-    <div class="stage"><Stage/></div>
+    <Header/>
+    <div class="stage"><Stage key={session.nest}/></div>
     <div class="deck">
       if session.game.ending() is some(ending) { <Outcome ending={ending}/> } else { <Cards/> }
       <p class="message" role="status">{session.message}</p>
@@ -36,12 +38,25 @@ view Page() {
     </div>
     if @popup is some(popup) {
       match popup {
+        :calendar => <Calendar on.close={@popup = none}/>
         :word_list(letters) => <WordList letters={letters} on.close={@popup = none}/>
       }
     }
     <dialog.ConfirmDialog/>
     <toasts.ToastList/>
   </main>
+}
+
+view Header() {
+  (date, weather) = (date_label(session.nest.date), session.nest.weather)
+  <header>
+    <h1>"Four Hungry Beaks"</h1>
+    <button class="nest" aria-label="Choose a nest. This is {date}, {weather.label}" on.click={@popup = :calendar}>
+      <Icon name={weather_icon(weather)}/>
+      <span>{date}<span class="wide-only">" · {weather.label}"</span></span>
+      <span class="wide-only"><Icon name={icons.chevron_down}/></span>
+    </button>
+  </header>
 }
 
 view Cards() {

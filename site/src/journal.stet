@@ -8,6 +8,7 @@ import ./weather { Weather }
 
 // Each date has a nest for each weather, which is the same for everyone.
 pub data Nest { date: Date, weather: Weather }
+pub Nest is Json
 
 pub fn Nest.day(self) -> Day { Day(@date.day_number(), @weather) }
 
@@ -53,4 +54,20 @@ pub fn Journal.record(edit self, nest: Nest, game: Game, take_backs: Size) {
 
   best_stars = max(@attempt(nest).best_stars, stars(game, take_backs).size)
   @attempts[nest.key()] = Attempt { moves: write_moves(game.moves), take_backs, best_stars }
+}
+
+fn Journal.has_won_on(self, date: Date) -> Bool {
+  Weather.all.any(weather => @attempt(Nest { date, weather }).best_stars > 0)
+}
+
+// The dates in a row that have a fledged brood. Today doesn't break the streak until it's over.
+pub fn Journal.streak(self, today: Date) -> Int {
+  var days = 0
+  var date = if @has_won_on(today) { some(today) } else { today.plus_days(-1) }
+  while date is some(won) and @has_won_on(won) {
+    days += 1
+    date = won.plus_days(-1)
+  }
+
+  days
 }

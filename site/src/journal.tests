@@ -24,3 +24,17 @@ test "any game comes back from the journal as it was" (moves: List<Move>) {
   journal.record(monday, game, 0)
   expect journal.attempt(monday).game(day) == game
 }
+
+test "a streak counts back from today or yesterday, in any weather, and stops at a gap" {
+  var journal = Journal()
+  for (day_of_month, weather) in [(28, Weather.stormy), (27, Weather.sunny), (25, Weather.sunny)] {
+    nest = Nest { date: Date { year: 2027, month: 2, day: day_of_month }, weather }
+    journal.record(nest, nest.day().after(nest.day().plan), 0)
+  }
+
+  journal.record(monday, monday.day().after([:drop]), 0)
+  expect journal.streak(monday.date) == 2
+  expect journal.streak(Date { year: 2027, month: 3, day: 2 }) == 0
+  journal.record(monday, monday.day().after(monday.day().plan), 0)
+  expect journal.streak(monday.date) == 3
+}

@@ -3,7 +3,7 @@ import icons { Icon }
 import widgets/toasts
 import ./controls { ask_to_start_again }
 import ./game { Ending }
-import ./journal { Star, stars }
+import ./journal { Nest, Star, stars }
 import ./session
 import ./wording
 
@@ -36,6 +36,9 @@ view Success() {
     }
   </ul>
   <div class="choices">
+    if session.nest.weather.harder() is some(weather) {
+      <button class="primary" on.click={session.choose(Nest { ..session.nest, weather })}>"Play {weather.label}"</button>
+    }
     <button on.click={await copy_result(earned.size)}>
       <Icon name={icons.clipboard_copy}/>"Copy result"
     </button>

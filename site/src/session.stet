@@ -1,18 +1,35 @@
 // The game that's on the screen, and the player's journal, from which it's worked out.
+import json { Json }
 import locale
 import storage
 import time { Date }
 import ./game { Beak, Game, Move }
-import ./journal { Journal, Nest }
+import ./journal { Attempt, Journal, Nest }
 import ./wording
 
 fn current_date() -> Date { locale.local_date(Clock.now()) else time.date(Clock.now()) }
 
 live saved = storage.slot("journal", Journal(), on.outside_change: @notice = none)
 
-pub var nest = Nest { date: current_date(), weather: :sunny }
+// A reload comes back to the nest that was chosen, but only on the day of that choice.
+data Choice { made_on: Date, nest: Nest }
+Choice is Json
+
+live last_choice = storage.slot<Choice?>("choice", none)
+
+pub var today = current_date()
+pub var nest = if @last_choice.value is some(choice) and choice.made_on == @today { choice.nest } else { Nest { date: @today, weather: :sunny } }
+
+task keep_the_date {
+  loop {
+    await sleep(10s)
+    @today = current_date()
+  }
+}
+
+pub live streak = @saved.value.streak(@today)
 pub live day = @nest.day()
-pub live attempt = @saved.value.attempt(@nest)
+pub live attempt = attempt_at(@nest)
 pub live game = @attempt.game(@day)
 pub live can_take_back = not @game.moves.is_empty() and @game.ending() != :fledged
 
@@ -29,6 +46,14 @@ action shake_head(beak: Beak) {
   @refusing = beak
   await sleep(400ms)
   @refusing = none
+}
+
+pub fn attempt_at(nest: Nest) -> Attempt { @saved.value.attempt(nest) }
+
+pub fn choose(nest: Nest) {
+  @nest = nest
+  @notice = none
+  @last_choice.set(Choice { made_on: @today, nest })
 }
 
 fn save(game: Game, take_backs: Size) {

@@ -8,3 +8,5 @@ pub table Weather | label: Str | feathers_to_fledge: Int | patience: Int | spare
   breezy          | "Breezy"   | 5                       | 16            | 9
   stormy          | "Stormy"   | 6                       | 12            | 8
 }
+
+pub fn Weather.harder(self) -> Weather? { Weather.all.get(Int(self) + 1) }

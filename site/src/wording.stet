@@ -2,6 +2,7 @@
 import ./chick { Letter }
 import ./game { Beak, Ending, Game, Refusal }
 import ./journal { Nest, Star, thrifty_drops }
+import ./weather { Weather }
 
 // A chick with this much strength, or less, is in danger.
 pub const low_strength = 4
@@ -150,4 +151,8 @@ pub fn result_to_share(nest: Nest, game: Game, star_count: Int) -> Text {
   }
 
   text
+}
+
+pub fn terms(weather: Weather) -> Text {
+  "Each chick needs {weather.feathers_to_fledge} feathers, and must be fed within every {weather.patience} letters."
 }

@@ -1,0 +1,11 @@
+.terms { margin: 0 0 12px; min-height: 3em }
+
+.days { display: grid; grid-template-columns: repeat(auto-fill, minmax(64px, 1fr)); gap: 6px }
+
+.day { display: grid; justify-items: center; gap: 0; height: 54px; padding: 6px 0; font-size: 0.8rem }
+.day[aria-current="true"] { border-color: #c4501b; box-shadow: 0 0 0 1px #c4501b }
+.day small { color: #85775f; font-size: 0.85rem }
+.day .starred { color: #c98200 }
+
+.paging { display: flex; align-items: center; gap: 8px }
+.streak { margin: 0 auto 0 0 }
