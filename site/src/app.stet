@@ -32,7 +32,7 @@ view Page() {
     <Header/>
     <div class="stage"><Stage key={session.nest}/></div>
     <div class="deck">
-      if session.game.ending() is some(ending) { <Outcome ending={ending}/> } else { <Cards/> }
+      if not session.is_watching and session.game.ending() is some(ending) { <Outcome ending={ending}/> } else { <Cards/> }
       <p class="message" role="status">{session.message}</p>
       <Controls/>
     </div>
@@ -60,7 +60,7 @@ view Header() {
 }
 
 view Cards() {
-  <div class="cards">
+  <div class="cards" inert={session.is_watching}>
     for beak in Beak.all {
       <Card game={session.game} beak={beak} on.move={session.make_move(value)} on.look_up={@popup = :word_list(session.game.chick(beak).letters)}/>
     }

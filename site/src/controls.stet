@@ -23,29 +23,39 @@ pub view Controls() {
       <span><b>{game.letters_left()}</b>" left today"</span>
       <span><b>{game.dropped().size}</b>" dropped"</span>
     </p>
-    <button
-      aria-label="Start again"
-      disabled={game.moves.is_empty()}
-      on.click={await ask_to_start_again()}
-    >
-      <Icon name={icons.rotate_ccw}/><span class="wide-only">"Start again"</span>
-    </button>
-    <button
-      aria-label="Take back"
-      disabled={not session.can_take_back}
-      on.click={session.take_back()}
-    >
-      <Icon name={icons.undo_2}/><span class="wide-only">"Take back"</span>
-      <kbd>{keys.take_back_key}</kbd>
-    </button>
-    <button
-      class="drop"
-      aria-label="Drop the letter"
-      aria-disabled={not game.allows(:drop)}
-      on.click={session.make_move(:drop)}
-    >
-      <Icon name={icons.arrow_down_to_line}/>"Drop {game.letter().map(capital) else ""}"
-      <kbd>{keys.drop_key}</kbd>
-    </button>
+    if session.is_watching {
+      <span class="wide-only">"The robin's plan"</span>
+      <button autofocus on.click={session.stop_watching()}>"Back to my game"</button>
+    } else {
+      <Buttons/>
+    }
   </div>
+}
+
+view Buttons() {
+  game = session.game
+  <button
+    aria-label="Start again"
+    disabled={game.moves.is_empty()}
+    on.click={await ask_to_start_again()}
+  >
+    <Icon name={icons.rotate_ccw}/><span class="wide-only">"Start again"</span>
+  </button>
+  <button
+    aria-label="Take back"
+    disabled={not session.can_take_back}
+    on.click={session.take_back()}
+  >
+    <Icon name={icons.undo_2}/><span class="wide-only">"Take back"</span>
+    <kbd>{keys.take_back_key}</kbd>
+  </button>
+  <button
+    class="drop"
+    aria-label="Drop the letter"
+    aria-disabled={not game.allows(:drop)}
+    on.click={session.make_move(:drop)}
+  >
+    <Icon name={icons.arrow_down_to_line}/>"Drop {game.letter().map(capital) else ""}"
+    <kbd>{keys.drop_key}</kbd>
+  </button>
 }

@@ -37,11 +37,14 @@ view Success() {
   </ul>
   <div class="choices">
     if session.nest.weather.harder() is some(weather) {
-      <button class="primary" on.click={session.choose(Nest { ..session.nest, weather })}>"Play {weather.label}"</button>
+      <button class="primary" on.click={session.choose(Nest { ..session.nest, weather })}>
+        "Play {weather.label}"
+      </button>
     }
     <button on.click={await copy_result(earned.size)}>
       <Icon name={icons.clipboard_copy}/>"Copy result"
     </button>
+    <WatchButton/>
   </div>
 }
 
@@ -58,5 +61,10 @@ view Failure(ending: Ending) {
   <div class="choices">
     <button class="primary" on.click={session.take_back()}>"Take back a move"</button>
     <button on.click={await ask_to_start_again()}>"Try again"</button>
+    <WatchButton/>
   </div>
+}
+
+view WatchButton() {
+  <button on.click={session.watch_plan()}><Icon name={icons.play}/>"Watch the robin's plan"</button>
 }

@@ -1,4 +1,4 @@
-import test_tabs { BrowserTab, css }
+import test_tabs { BrowserTab, css, wait }
 import ./helpers { open_game, play, resume, tally, winning_moves }
 
 with test_tabs
@@ -58,4 +58,33 @@ test "night falls when the last letter has gone" {
   expect tab.texts(css(".outcome h2")) == ["Night fell on the nest."]
   expect tab.is_visible("The robin ran out of letters, and 2 of the 4 had fledged.")
   expect tally(tab) == "0 left today, 59 dropped"
+}
+
+test "the robin's plan fledges the brood, and leaves the player's game and stars alone" {
+  tab = resume("d".repeat(20))
+  tab.click("Watch the robin's plan")
+  wait(2s)
+  expect tally(tab) == "89 left today, 0 dropped"
+  play(tab, "d1z")
+  tab.hide()
+  wait(40s)
+  tab.show()
+  expect tab.texts(css(".flown")).last() == "Fledged! air, crab, heron"
+  expect tab.count(css(".outcome")) == 0
+  tab.click("Back to my game")
+  expect tab.texts(css(".outcome h2")) == ["Pip got too hungry."]
+  expect tally(tab) == "71 left today, 20 dropped"
+  tab.click(css(".nest"))
+  expect tab.texts(css(".day"))[0] == "Today begun"
+}
+
+test "choosing another nest stops the robin's plan" {
+  tab = resume("d".repeat(20))
+  tab.click("Watch the robin's plan")
+  tab.click(css(".nest"))
+  tab.click("Feb 28, 0 stars")
+  wait(3s)
+  play(tab, "d")
+  expect tally(tab).ends_with(", 1 dropped")
+    and tab.texts(css(".strength b")) == ["19", "19", "19", "19"]
 }

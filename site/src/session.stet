@@ -30,12 +30,17 @@ task keep_the_date {
 pub live streak = @saved.value.streak(@today)
 pub live day = @nest.day()
 pub live attempt = attempt_at(@nest)
-pub live game = @attempt.game(@day)
-pub live can_take_back = not @game.moves.is_empty() and @game.ending() != :fledged
+
+// While the player watches the robin's plan, this is how many of its moves have been shown.
+var plan_step: Int? = none
+pub live is_watching = @plan_step is not none
+
+pub live game = if @plan_step is some(step) { @day.after(@day.plan.first_items(step)) } else { @attempt.game(@day) }
+pub live can_take_back = not @is_watching and not @game.moves.is_empty() and @game.ending() != :fledged
 
 // Something to say in place of the report on the last move.
 var notice: Text? = none
-pub live message = @notice else wording.report(@game)
+pub live message = if @is_watching { wording.plan_report(@game) } else { @notice else wording.report(@game) }
 
 // The chick that has just refused a move.
 pub var refusing: Beak? = none
@@ -51,6 +56,7 @@ action shake_head(beak: Beak) {
 pub fn attempt_at(nest: Nest) -> Attempt { @saved.value.attempt(nest) }
 
 pub fn choose(nest: Nest) {
+  stop_watching()
   @nest = nest
   @notice = none
   @last_choice.set(Choice { made_on: @today, nest })
@@ -63,6 +69,7 @@ fn save(game: Game, take_backs: Size) {
 }
 
 pub fn make_move(move: Move) {
+  if @is_watching { return }
   var next = copy @game
   next.play(move) catch refusal {
     @notice = wording.refusal_report(@game, refusal)
@@ -80,3 +87,17 @@ pub fn take_back() {
 }
 
 pub fn start_again() { save(@day.start(), 0) }
+
+pub action watch_plan() {
+  restart if running
+
+  for step in 0..=@day.plan.size {
+    @plan_step = step
+    await sleep(if step == 0 { 1200ms } else { 700ms })
+  }
+}
+
+pub fn stop_watching() {
+  watch_plan.stop()
+  @plan_step = none
+}

@@ -36,6 +36,10 @@ pub fn report(game: Game) -> Text {
   with_warning(news, game)
 }
 
+pub fn plan_report(game: Game) -> Text {
+  if game.moves.is_empty() { "Here is what the robin had in mind." } else { report(game) }
+}
+
 pub fn with_warning(news: Str, game: Game) -> Text {
   if warning(game) is some(warning) { "{news} {warning}" } else { news }
 }
