@@ -6,13 +6,14 @@ import ./calendar { Calendar, date_label, weather_icon }
 import ./card { Card }
 import ./controls { Controls }
 import ./game { Beak }
+import ./help { Help }
 import ./keys
 import ./outcome { Outcome }
 import ./session
 import ./stage { Stage }
 import ./word_list { WordList }
 
-type Popup = calendar | word_list(Text)
+type Popup = help | calendar | word_list(Text)
 
 var popup: Popup? = none
 var listener = shortcuts.Listener()
@@ -32,12 +33,17 @@ view Page() {
     <Header/>
     <div class="stage"><Stage key={session.nest}/></div>
     <div class="deck">
-      if not session.is_watching and session.game.ending() is some(ending) { <Outcome ending={ending}/> } else { <Cards/> }
+      if not session.is_watching and session.game.ending() is some(ending) {
+        <Outcome ending={ending}/>
+      } else {
+        <Cards/>
+      }
       <p class="message" role="status">{session.message}</p>
       <Controls/>
     </div>
     if @popup is some(popup) {
       match popup {
+        :help => <Help on.close={@popup = none}/>
         :calendar => <Calendar on.close={@popup = none}/>
         :word_list(letters) => <WordList letters={letters} on.close={@popup = none}/>
       }
@@ -49,12 +55,20 @@ view Page() {
 
 view Header() {
   (date, weather) = (date_label(session.nest.date), session.nest.weather)
+
   <header>
     <h1>"Four Hungry Beaks"</h1>
-    <button class="nest" aria-label="Choose a nest. This is {date}, {weather.label}" on.click={@popup = :calendar}>
+    <button
+      class="nest"
+      aria-label="Choose a nest. This is {date}, {weather.label}"
+      on.click={@popup = :calendar}
+    >
       <Icon name={weather_icon(weather)}/>
       <span>{date}<span class="wide-only">" · {weather.label}"</span></span>
       <span class="wide-only"><Icon name={icons.chevron_down}/></span>
+    </button>
+    <button class="icon" aria-label="How to play" on.click={@popup = :help}>
+      <Icon name={icons.circle_question_mark}/>
     </button>
   </header>
 }
@@ -62,7 +76,12 @@ view Header() {
 view Cards() {
   <div class="cards" inert={session.is_watching}>
     for beak in Beak.all {
-      <Card game={session.game} beak={beak} on.move={session.make_move(value)} on.look_up={@popup = :word_list(session.game.chick(beak).letters)}/>
+      <Card
+        game={session.game}
+        beak={beak}
+        on.move={session.make_move(value)}
+        on.look_up={@popup = :word_list(session.game.chick(beak).letters)}
+      />
     }
   </div>
 }

@@ -68,3 +68,11 @@ test "the keys feed, digest and drop, and one that's held down acts once" {
   tab.key_up("d")
   expect tally(tab) == "83 left today, 2 dropped"
 }
+
+test "the help gives the size of each meal" {
+  tab = open_game()
+  tab.click("How to play")
+  expect tab.texts(css(".meal")) == ["ANT +1", "ANTS +2", "ANTLER +4"]
+  tab.press("escape")
+  expect tab.count(css("dialog")) == 0
+}

@@ -25,7 +25,7 @@ pub fn robin_report(game: Game) -> Text {
 // Describes the move that has just been made.
 pub fn report(game: Game) -> Text {
   move =
-    game.moves.last() else return "Give the robin's letter to a chick, and build each one a word."
+    game.moves.last() else return "Tap a chick to feed it the robin's letter. Spell words to fledge all four!"
   if game.ending() is some(ending) { return ending_report(ending) }
   news = match move {
     :feed(beak) => meal_report(game, beak)
