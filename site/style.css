@@ -26,8 +26,8 @@ main {
 main > header {
   display: flex;
   align-items: center;
-  gap: 4px 12px;
-  padding: 8px 16px 4px;
+  gap: min(8px, 1.2vw);
+  padding: 8px min(16px, 2.5vw) 4px;
 }
 
 .nest span:has(> svg) { line-height: 0 }

@@ -10,6 +10,7 @@ import ./help { Help }
 import ./keys
 import ./outcome { Outcome }
 import ./session
+import ./song
 import ./stage { Stage }
 import ./word_list { WordList }
 
@@ -66,6 +67,9 @@ view Header() {
       <Icon name={weather_icon(weather)}/>
       <span>{date}<span class="wide-only">" · {weather.label}"</span></span>
       <span class="wide-only"><Icon name={icons.chevron_down}/></span>
+    </button>
+    <button class="icon" aria-label="Sound" aria-pressed={song.is_on} on.click={song.toggle()}>
+      <Icon name={if song.is_on { icons.volume_2 } else { icons.volume_x }}/>
     </button>
     <button class="icon" aria-label="How to play" on.click={@popup = :help}>
       <Icon name={icons.circle_question_mark}/>

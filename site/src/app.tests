@@ -76,3 +76,11 @@ test "the help gives the size of each meal" {
   tab.press("escape")
   expect tab.count(css("dialog")) == 0
 }
+
+test "turning the sound off is remembered" {
+  tab = open_game()
+  expect tab.attribute("Sound", "aria-pressed") == "true"
+  tab.click("Sound")
+  tab.reload()
+  expect tab.attribute("Sound", "aria-pressed") == "false"
+}

@@ -5,6 +5,7 @@ import storage
 import time { Date }
 import ./game { Beak, Game, Move }
 import ./journal { Attempt, Journal, Nest }
+import ./song
 import ./wording
 
 fn current_date() -> Date { locale.local_date(Clock.now()) else time.date(Clock.now()) }
@@ -74,10 +75,12 @@ pub fn make_move(move: Move) {
   next.play(move) catch refusal {
     @notice = wording.refusal_report(@game, refusal)
     if refusal is :begins_no_word(beak) | :not_a_word(beak) { shake_head(beak) }
+    song.sing_refusal()
     return
   }
 
   save(next, @attempt.take_backs)
+  song.sing_last_move(next)
 }
 
 pub fn take_back() {
