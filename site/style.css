@@ -92,6 +92,7 @@ button > kbd {
 
 .drop { min-width: 7.2em; font-weight: 700 }
 
+dialog, .outcome { --secondary: #f0e4c8 }
 dialog { background: var(--cream); color: var(--ink) }
 dialog.modal { display: grid; gap: 12px; width: min(560px, 100vw - 16px); padding: 16px 20px 20px }
 .modal > * { margin: 0 }

@@ -1,5 +1,6 @@
 import test_tabs { css }
-import ./helpers { message, open_game, play, tally, words }
+import ./helpers { message, open_game, play, resume, tally, words }
+import ./scene/layout { Layout }
 
 with test_tabs
 
@@ -56,7 +57,8 @@ test "a dropped letter is counted, and neglected chicks are marked until one is 
   play(tab, "ddd")
   expect message(tab) == "R fell to the grass. Moss needs this very letter!"
   play(tab, "d")
-  expect message(tab) == "Moss got too hungry."
+  expect tab.texts(css(".outcome h2")) == ["Moss got too hungry."]
+  expect message(tab) == "No words were digested today."
 }
 
 test "the keys feed, digest and drop, and one that's held down acts once" {
@@ -83,4 +85,25 @@ test "turning the sound off is remembered" {
   tab.click("Sound")
   tab.reload()
   expect tab.attribute("Sound", "aria-pressed") == "false"
+}
+
+test "the page fits a small phone, with each chick above its own card" {
+  tab = resume("313132242311")
+  for (width, height) in [(320, 640), (390, 700), (760, 900), (1280, 720)] {
+    tab.resize(width, height)
+    expect not tab.overflows_horizontally(css("html, main > header, .controls, .strength"))
+    drop = tab.bounding_box("Drop the letter")
+    expect drop.y + drop.height <= F64(height)
+
+    canvas = tab.bounding_box(css("canvas"))
+    scene = Layout(canvas.width, canvas.height)
+    for i, card in tab.bounding_boxes(css(".chick")) {
+      expect (scene.seat(Beak.all[i]).x * scene.scale - card.x - card.width / 2.0).abs() < 20.0
+    }
+  }
+}
+
+test "nothing that someone does at random breaks the page" {
+  set_time_limit(180s)
+  open_game().run_random_steps(60)
 }

@@ -9,7 +9,7 @@
   flex-direction: column;
   gap: 6px;
   min-width: 0;
-  padding: 8px 8px 8px;
+  padding: 8px;
   border-top: 5px solid var(--down);
   border-radius: 12px;
   background: var(--cream);
@@ -36,7 +36,7 @@ h2 { font-size: 1.2rem; line-height: 1.2 }
 .bar { flex: 1; height: 8px; overflow: hidden; border-radius: 4px; background: #e6dcc6 }
 .bar div { height: 100%; border-radius: 4px; background: #5c9a48; transition: width 0.25s }
 .in-danger .bar div { background: #d6301c }
-.in-danger .strength { color: #a81f0f; font-weight: 700 }
+.in-danger .strength { color: #a81f0f }
 
 .ideas { display: grid; justify-items: center; gap: 0; width: 100%; padding: 1px 0; border-radius: 6px }
 .ideas:hover { background: rgb(58 42 30 / 0.07) }
@@ -89,12 +89,12 @@ h2 { font-size: 1.2rem; line-height: 1.2 }
 .flown strong { display: block; color: #2c6b34; font: 700 1.3rem var(--font-heading) }
 
 @media (width < 720px) {
-  .chick { gap: 4px; padding: 4px 5px 5px }
+  .chick { gap: 4px; padding: 4px 3px 3px }
   .heading, .strength, .moves { flex-direction: column; gap: 3px }
   h2 { font-size: 1.05rem }
   .feathers :global(svg) { width: min(17px, 3.2vw); height: 17px }
-  .strength { font-size: min(0.72rem, 2.9vw) }
+  .strength { font-size: min(0.72rem, 2.8vw) }
   .bar { flex: none; width: 100%; height: 6px }
-  .moves .feed, .moves .digest { width: auto; font-size: min(0.9rem, 3.5vw) }
+  .moves .feed, .moves .digest { width: auto; font-size: min(0.9rem, 3.4vw) }
   .flown strong { font-size: 1rem }
 }

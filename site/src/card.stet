@@ -56,6 +56,7 @@ view Strength(left: Int, full: Int) {
 // Each idea has its next letter in bold, since that's the one to watch for.
 view Ideas(game: Game, beak: Beak, on.look_up) {
   letters = game.chick(beak).letters
+
   <button class="ideas plain" aria-label="Words for {beak.label}" on.click={on.look_up()}>
     if letters == "" {
       <span class="examples">"any word"</span>

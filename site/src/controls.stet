@@ -34,6 +34,7 @@ pub view Controls() {
 
 view Buttons() {
   game = session.game
+
   <button
     aria-label="Start again"
     disabled={game.moves.is_empty()}

@@ -7,7 +7,9 @@ import ./modal { Modal }
 
 pub view Help(on.close) {
   <Modal title="How to play" on.close={on.close()}>
-    <p>"The robin brings one letter at a time, and you can see the next three. Fledge all four chicks before the letters run out."</p>
+    <p>
+      "The robin brings one letter at a time, and you can see the next three. Fledge all four chicks before the letters run out."
+    </p>
     <ol>
       <li>
         <b>"Feed. "</b>
@@ -24,7 +26,9 @@ pub view Help(on.close) {
       </li>
       <li><b>"Drop. "</b>"If a letter is no use, let it fall to the grass."</li>
     </ol>
-    <p>"Winning earns a star. Earn two more by dropping {thrifty_drops} letters or fewer, and by taking nothing back. Every day can be won, since its letters are real words shuffled together."</p>
+    <p>
+      "Winning earns a star. Earn two more by dropping {thrifty_drops} letters or fewer, and by taking nothing back. Every day can be won, since its letters are real words shuffled together."
+    </p>
     <details>
       <summary>"Keyboard"</summary>
       <shortcuts.Sheet commands={keys.commands()}/>

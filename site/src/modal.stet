@@ -6,7 +6,9 @@ pub view Modal(title: Str, on.close, children: view()) {
   <dialog.Dialog class="modal" aria-label={title} on.close={on.close()}>
     <header>
       <h2>{title}</h2>
-      <button class="ghost icon" aria-label="Close" on.click={on.close()}><Icon name={icons.x}/></button>
+      <button class="ghost icon" aria-label="Close" on.click={on.close()}>
+        <Icon name={icons.x}/>
+      </button>
     </header>
     children()
   </dialog.Dialog>

@@ -17,6 +17,8 @@ test "three fledglings aren't enough, and the fourth wins the day" {
   expect tab.texts(css(".outcome h2")) == ["All four have fledged!"]
   expect earned(tab)
     == ["Earned: Fledge all four", "Earned: Drop 8 or fewer", "Earned: Take nothing back"]
+  expect tab.texts(css(".message"))
+    == ["Digested: tern, river, stoat, bark, stork, almond, air, crab, heron."]
   play(tab, "d1z")
   expect tally(tab) == "50 left today, 0 dropped" and earned(tab).size == 3
 }

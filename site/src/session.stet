@@ -19,7 +19,12 @@ Choice is Json
 live last_choice = storage.slot<Choice?>("choice", none)
 
 pub var today = current_date()
-pub var nest = if @last_choice.value is some(choice) and choice.made_on == @today { choice.nest } else { Nest { date: @today, weather: :sunny } }
+
+pub var nest = if @last_choice.value is some(choice) and choice.made_on == @today {
+  choice.nest
+} else {
+  Nest { date: @today, weather: :sunny }
+}
 
 task keep_the_date {
   loop {
@@ -36,12 +41,23 @@ pub live attempt = attempt_at(@nest)
 var plan_step: Int? = none
 pub live is_watching = @plan_step is not none
 
-pub live game = if @plan_step is some(step) { @day.after(@day.plan.first_items(step)) } else { @attempt.game(@day) }
-pub live can_take_back = not @is_watching and not @game.moves.is_empty() and @game.ending() != :fledged
+pub live game = if @plan_step is some(step) {
+  @day.after(@day.plan.first_items(step))
+} else {
+  @attempt.game(@day)
+}
+
+pub live can_take_back =
+  not @is_watching and not @game.moves.is_empty() and @game.ending() != :fledged
 
 // Something to say in place of the report on the last move.
 var notice: Text? = none
-pub live message = if @is_watching { wording.plan_report(@game) } else { @notice else wording.report(@game) }
+
+pub live message = if @is_watching {
+  wording.plan_report(@game)
+} else {
+  @notice else wording.report(@game)
+}
 
 // The chick that has just refused a move.
 pub var refusing: Beak? = none

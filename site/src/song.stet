@@ -35,7 +35,9 @@ fn song_for(game: Game) -> List<Chirp> {
 
 pub fn sing_last_move(game: Game) { sing(song_for(game)) }
 
-pub fn sing_refusal() { sing([Chirp { from: 380.0, to: 330.0 }, Chirp { from: 330.0, to: 280.0 }]) }
+pub fn sing_refusal() {
+  sing([Chirp { from: 380.0, to: 330.0 }, Chirp { from: 330.0, to: 280.0 }])
+}
 
 fn sing(song: [Chirp]) {
   if not @is_on { return }

@@ -22,7 +22,10 @@ var zone = Zone.sky
 
 // A press is about one letter, so it lapses if that's served in some other way, such as by a key.
 live press = if @last_press?.served_count == session.game.served.size { @last_press } else { none }
-live is_dragging = @press?.start == :robin and session.game.allows(:drop) and not session.is_watching
+
+live is_dragging =
+  @press?.start == :robin and session.game.allows(:drop) and not session.is_watching
+
 live aim: Beak? = if @zone is :chick(beak) { beak } else { none }
 
 fn follow(event: PointerEvent) {

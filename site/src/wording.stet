@@ -24,9 +24,9 @@ pub fn robin_report(game: Game) -> Text {
 
 // Describes the move that has just been made.
 pub fn report(game: Game) -> Text {
-  move =
-    game.moves.last() else return "Tap a chick to feed it the robin's letter. Spell words to fledge all four!"
-  if game.ending() is some(ending) { return ending_report(ending) }
+  move = game.moves.last()
+    else return "Tap a chick to feed it the robin's letter. Spell words to fledge all four!"
+  if game.ending() is not none { return menu_report(game) }
   news = match move {
     :feed(beak) => meal_report(game, beak)
     :digest(beak) => digestion_report(game, beak)
@@ -42,6 +42,11 @@ pub fn plan_report(game: Game) -> Text {
 
 pub fn with_warning(news: Str, game: Game) -> Text {
   if warning(game) is some(warning) { "{news} {warning}" } else { news }
+}
+
+fn menu_report(game: Game) -> Text {
+  words = Beak.all.flat_map(beak => game.chick(beak).meals)
+  if words.is_empty() { "No words were digested today." } else { "Digested: {words.join(", ")}." }
 }
 
 fn meal_report(game: Game, beak: Beak) -> Text {

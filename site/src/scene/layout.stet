@@ -51,7 +51,11 @@ pub fn Layout.litter(self, index: Int) -> Point {
   row_size = max((4.0 * @column / 26.0).to_int_clamped() - 1, 1)
   row = F64(index / row_size)
   Point {
-    x: @middle() - 2.0 * @column + 20.0 + 26.0 * F64(index % row_size) + 5.0 * row,
-    y: @ground() + 23.0 - 15.0 * row,
+    x: @middle()
+      - 2.0 * @column
+      + 20.0
+      + 26.0 * F64(index % row_size)
+      + 13.0 * (row.floor_mod(2.0)),
+    y: @ground() + 23.0 - 25.0 * row,
   }
 }

@@ -3,12 +3,13 @@ import browser
 import math { tau }
 import ../game { Beak, Game }
 import ./bird { Bird }
+import ./chicks { down }
 import ./geometry { Point, blend, scatter }
 import ./layers { Layers }
 import ./layout { Layout }
 import ./lettering { draw_tile }
 import ./motion { Motion }
-import ./paint { Pen, curve, placed }
+import ./paint { Color, Pen, curve, leaf, placed }
 import ./robin { draw_robin }
 import ./sky { Sky, wind }
 import ./tree
@@ -40,6 +41,20 @@ pub fn Picture.draw(self, pen: Pen, layers: Layers) {
   @draw_tosses(pen)
   @draw_robin_and_letter(pen)
   for beak in Beak.all { @bird(beak).draw_digestion(pen) }
+  if @game.ending() == :fledged { @draw_falling_feathers(pen) }
+}
+
+fn Picture.draw_falling_feathers(self, pen: Pen) {
+  for i in 0..36 {
+    swing = (@clock * 1.8 + F64(i)).sin()
+    fall = scatter(i, 70) * @layout.height + @clock * (28.0 + 30.0 * scatter(i, 71))
+    at = Point {
+      x: scatter(i, 72) * @layout.width + 22.0 * swing,
+      y: fall.floor_mod(@layout.ground()),
+    }
+
+    leaf(pen, at, 20.0, -0.6 * swing, Color(down(Beak.all[i % 4])).css())
+  }
 }
 
 fn Picture.robin(self) -> Point {
