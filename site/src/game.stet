@@ -83,7 +83,8 @@ pub fn Game.strength(self, beak: Beak) -> Int { @weather.patience - @chick(beak)
 
 // This is none while the day goes on. After the last letter, there's still time to digest.
 pub fn Game.ending(self) -> Ending? {
-  claim (result == :fledged) == every beak: Beak { @has_fledged(beak) }
+  claim (result == :fledged)
+    == every beak: Beak { @chick(beak).feathers() >= @weather.feathers_to_fledge }
   claim if result is some(:too_hungry(beak)) { @chick(beak).hunger >= @weather.patience }
   claim if result == :nightfall { @letters_left() == 0 }
   claim if result is none {

@@ -59,6 +59,27 @@ test "only a chick that takes the letter opens its beak, and only a finished wor
   expect bubbles == [0xffd75e, 0xffffff, 0xffffff, 0xffffff]
 }
 
+test "the tiles show the letters in their order" {
+  tab = open_game()
+  scene = layout_of(tab)
+
+  // Of these letters, only an O is hollow in the middle.
+  play(tab, "d")
+  wait(2s)
+  expect hollow_tiles(tab, scene, [0.0, 1.0, 3.0]) == [false, false, true]
+  play(tab, "ddd")
+  wait(2s)
+  expect hollow_tiles(tab, scene, [0.0, 2.0]) == [true, false]
+}
+
+fn hollow_tiles(tab: BrowserTab, scene: Layout, places: [F64]) -> List<Bool> {
+  places.map(
+    place => [-2.0, 0.0, 2.0].all(
+      x => color_at(tab, scene.queue(place).moved(x, 0.0)) == tile_color
+    )
+  )
+}
+
 test "each dropped letter lies in the grass" {
   tab = open_game()
   scene = layout_of(tab)
