@@ -11,6 +11,7 @@ test "a letter goes to the chosen chick, and the others grow hungrier" {
   for button in ["Feed Moss", "Feed Pip", "Feed Moss"] { tab.click(button) }
   expect words(tab) == ["T", "", "ST", ""]
   expect tab.texts(css(".strength b")) == ["19", "17", "20", "17"]
+  expect tab.attribute(css(".tuck .bar div"), "style") == "width: 85%;"
   expect tab.name_of(css("canvas")) == "The robin holds E. Next come O S T."
   expect message(tab) == "Moss has ST." and tally(tab) == "88 left today, 0 dropped"
 }

@@ -1,5 +1,5 @@
 import test_tabs { BrowserTab, css, wait }
-import ./helpers { open_game, play, resume, tally, winning_moves }
+import ./helpers { moves_until_dusk, open_game, play, resume, tally, winning_moves }
 
 with test_tabs
 
@@ -39,6 +39,16 @@ test "taking a move back costs a star, even after a reload" {
     """
 }
 
+test "starting again forgets the moves that were taken back" {
+  set_time_limit(120s)
+  tab = open_game()
+  play(tab, "dzd")
+  tab.click("Start again")
+  tab.click("Yes, start again")
+  play(tab, winning_moves)
+  expect earned(tab).size == 3
+}
+
 test "a lost day says why, and can be taken back or tried again" {
   tab = resume("1" + "d".repeat(19))
   expect tab.texts(css(".outcome h2")) == ["Tuck got too hungry."]
@@ -52,9 +62,7 @@ test "a lost day says why, and can be taken back or tried again" {
 }
 
 test "night falls when the last letter has gone" {
-  tab = resume(
-    "dddddd4321ddddd32d4dd1dd3ed24d1qd3dd421dd3dd21dd3dd4dd23ew1qdd4rdd31ddddd3d1ddddddddd3d1qdddddd1d"
-  )
+  tab = resume(moves_until_dusk)
   expect tab.name_of(css("canvas")) == "The robin holds T. It's the last letter."
   play(tab, "d")
   expect tab.texts(css(".outcome h2")) == ["Night fell on the nest."]

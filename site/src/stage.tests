@@ -1,5 +1,5 @@
 import test_tabs { BrowserTab, css, wait }
-import ./helpers { message, open_game, play, tally, words }
+import ./helpers { message, moves_until_dusk, open_game, play, resume, tally, words }
 
 with test_tabs
 
@@ -35,6 +35,18 @@ test "the day starts with a blue sky" {
   wait(1s)
   sky = tab.color_at(canvas, 1000.0, 90.0)
   expect sky.a == 255 and sky.b > 200 and sky.b > sky.r
+}
+
+test "at dusk the sky is dark, and the chicks that have fledged are out of the nest" {
+  tab = resume(moves_until_dusk)
+  wait(4s)
+  sky = tab.color_at(canvas, 1000.0, 90.0)
+  expect sky.r < 110 and sky.g < 110
+
+  // Where a chick's breast would be, an empty seat shows the nest's dark lining.
+  scene = layout_of(tab)
+  is_empty = Beak.all.map(beak => color_at(tab, scene.seat(beak).moved(0.0, 26.0)) == 0x4a301c)
+  expect is_empty == [false, true, false, true]
 }
 
 test "the robin's letter is on a tile, and the chicks sit in their own colors" {
