@@ -1,4 +1,6 @@
-import time
+import time { Date }
+import ./helpers { fingerprint }
+import ./journal { Nest }
 import ./lexicon { listed }
 
 expect menu.filter(word => not listed.has(word)) == []
@@ -51,11 +53,25 @@ test "the whole supply is the day's words, interleaved" (seed: Int, weather: Wea
 
 test "each day for ten years can be made, and no two are alike" {
   set_time_limit(120s)
-  first = time.Date { year: 2027, month: 1, day: 1 }.day_number()
+  first = Date { year: 2027, month: 1, day: 1 }.day_number()
   var supplies = Set<List<Letter>>()
   for seed in first..first + 3653 {
     for weather in Weather.all { supplies.add(Day(seed, weather).supply) }
   }
 
   expect supplies.size == 3 * 3653
+}
+
+// A saved game is only its moves, so it would be cut short if its day's letters changed.
+test "each date keeps its letters, from the calendar's first date to its last" {
+  set_time_limit(120s)
+  dates = [Date { year: 0, month: 1, day: 1 }, Date { year: 9999, month: 12, day: 31 }]
+    + Date { year: 1969, month: 12, day: 30 }.through(Date { year: 1970, month: 1, day: 2 })
+    + Date { year: 2026, month: 1, day: 1 }.through(Date { year: 2027, month: 12, day: 31 })
+  var supplies = List<Text>()
+  for date in dates {
+    for weather in Weather.all { supplies.push(Nest { date, weather }.day().supply.as_str()) }
+  }
+
+  expect fingerprint(supplies) == "0bcadc49b8e9ad7a"
 }

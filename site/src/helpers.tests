@@ -1,6 +1,8 @@
 // A test's clock starts on 2027-03-01. That day's sunny letters begin like this:
 //
 //     s t t e o s t a o r r n k a t i r c r b r a b a l m i a o n d h r k v e e r r o n
+import codec
+import sha256
 import test_tabs { BrowserTab, css, open_blank_tab }
 
 // Tests paint the canvas without a GPU, so they're much quicker with few frames.
@@ -36,3 +38,6 @@ pub fn message(tab: BrowserTab) -> Text { tab.texts(css(".message")).join("") }
 pub fn words(tab: BrowserTab) -> List<Text> { tab.texts(css(".chick .letters")) }
 
 pub fn tally(tab: BrowserTab) -> Text { tab.texts(css(".tally span")).join(", ") }
+
+// A short stand-in for lines that are too many to write out.
+pub fn fingerprint(lines: [Text]) -> Text { codec.hex(sha256.sha256(lines.join("\n"))[..8]) }
