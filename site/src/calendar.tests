@@ -26,6 +26,16 @@ test "each weather and date has its own game, and a reload stays with the chosen
   expect words(tab) == ["S", "T", "", ""]
 }
 
+test "the calendar gives each weather's terms" {
+  tab = open_game()
+  tab.click(css(".nest"))
+  for (weather, feathers, letters) in [("Sunny", 4, 20), ("Breezy", 5, 16), ("Stormy", 6, 12)] {
+    tab.click(role(:tab, weather))
+    expect tab.texts(css(".terms"))
+      == ["Each chick needs {feathers} feathers, and must be fed within every {letters} letters."]
+  }
+}
+
 test "earlier days can be played, and later ones can't" {
   tab = open_game()
   tab.click(css(".nest"))

@@ -13,13 +13,21 @@ pub type Chick {
   claim @letters == "" or listed.words.any(word => word.starts_with(@letters))
   claim every meal in @meals { listed.words.has(meal) }
 
-pub fn Chick.new() -> Chick { Chick { letters: "", meals: [], hunger: 0 } }
+pub fn Chick.new() -> Chick {
+  claim result.letters == "" and result.meals.is_empty() and result.hunger == 0
+
+  Chick { letters: "", meals: [], hunger: 0 }
+}
 
 // A word grows a feather for each letter after its second, so a long word is a better meal than two
 // short ones.
 pub fn feathers_from(word: Str) -> Int { word.size - 2 }
 
-pub fn Chick.feathers(self) -> Int { @meals.sum(meal => feathers_from(meal)) }
+pub fn Chick.feathers(self) -> Int {
+  claim result == @meals.sum(meal => meal.size - 2)
+
+  @meals.sum(meal => feathers_from(meal))
+}
 
 // Every letter that the chick has ever swallowed, in order.
 pub spec fn Chick.swallowed(self) -> [u8] { @meals.flat_map(meal => meal.bytes) + @letters.bytes }
@@ -46,6 +54,8 @@ pub fn Chick.has_word(self) -> Bool {
 
 // The feathers that the chick would grow if it digested now.
 pub fn Chick.feathers_on_offer(self) -> Int {
+  claim result == if listed.words.has(@letters) { @letters.size - 2 } else { 0 }
+
   if @has_word() { feathers_from(@letters) } else { 0 }
 }
 

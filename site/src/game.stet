@@ -1,5 +1,6 @@
 // The rules of one day at the nest. Every move goes through `Game.play`.
 import ./chick { Chick, Letter }
+import ./lexicon { listed }
 import ./weather { Weather }
 
 // The four chicks, from left to right.
@@ -37,21 +38,42 @@ pub type Game {
   claim every i, serving in @served { serving.letter == @supply[i] }
   // Each chick has swallowed exactly the letters that were served to it.
   claim every beak: Beak { @chicks[Int(beak)].swallowed() == served_to(@served, beak) }
+  // No letter is lost or doubled: those served are just as many as those swallowed and dropped.
+  claim @served.size
+    == Beak.all.sum(beak => @chicks[Int(beak)].swallowed().size) + served_to(@served, none).size
 
-spec fn served_to(served: [Serving], beak: Beak) -> [u8] {
-  served.filter(serving => serving.eater == beak).map(serving => u8(serving.letter))
+// The letters that went to a chick, or that were dropped if there's no eater.
+spec fn served_to(served: [Serving], eater: Beak?) -> [u8] {
+  served.filter(serving => serving.eater == eater).map(serving => u8(serving.letter))
 }
 
 pub fn Game.new(weather: Weather, supply: [Letter]) -> Game {
+  claim result.weather == weather and result.supply == supply
+  claim result.served.is_empty() and result.moves.is_empty()
+  claim every beak: Beak { result.chick(beak) == Chick() }
+
   Game { weather, supply, served: [], moves: [], chicks: [Chick(), Chick(), Chick(), Chick()] }
 }
 
-pub fn Game.chick(self, beak: Beak) -> read Chick { @chicks[Int(beak)] }
+pub fn Game.chick(self, beak: Beak) -> read Chick {
+  claim result.swallowed() == served_to(@served, beak)
 
-pub fn Game.letters_left(self) -> Int { @supply.size - @served.size }
+  @chicks[Int(beak)]
+}
+
+pub fn Game.letters_left(self) -> Int {
+  claim result + @served.size == @supply.size
+
+  @supply.size - @served.size
+}
 
 // The letter that the robin is holding.
-pub fn Game.letter(self) -> Letter? { @supply.get(@served.size) }
+pub fn Game.letter(self) -> Letter? {
+  claim (result is none) == (@letters_left() == 0)
+  claim if result is some(letter) { letter == @supply[@served.size] }
+
+  @supply.get(@served.size)
+}
 
 // The letters after the one that the robin is holding, as far as the player may see.
 pub fn Game.coming(self) -> List<Letter> {
@@ -62,10 +84,16 @@ pub fn Game.coming(self) -> List<Letter> {
 }
 
 pub fn Game.in_sight(self) -> List<Letter> {
+  claim result == @supply[@served.size..min(@served.size + 4, @supply.size)]
+
   if @letter() is some(letter) { [letter] + @coming() } else { [] }
 }
 
+// The letters in the grass, in the order that they fell.
 pub fn Game.dropped(self) -> List<Letter> {
+  claim result.map(letter => u8(letter)) == served_to(@served, none)
+  claim result.size + Beak.all.sum(beak => @chick(beak).swallowed().size) == @served.size
+
   @served.filter(serving => serving.eater is none).map(serving => serving.letter)
 }
 
@@ -79,7 +107,11 @@ pub fn Game.is_grown(self, beak: Beak) -> Bool {
 }
 
 // How many more letters the chick can miss. The day is lost when this reaches zero.
-pub fn Game.strength(self, beak: Beak) -> Int { @weather.patience - @chick(beak).hunger }
+pub fn Game.strength(self, beak: Beak) -> Int {
+  claim result + @chick(beak).hunger == @weather.patience
+
+  @weather.patience - @chick(beak).hunger
+}
 
 // This is none while the day goes on. After the last letter, there's still time to digest.
 pub fn Game.ending(self) -> Ending? {
@@ -87,6 +119,16 @@ pub fn Game.ending(self) -> Ending? {
     == every beak: Beak { @chick(beak).feathers() >= @weather.feathers_to_fledge }
   claim if result is some(:too_hungry(beak)) { @chick(beak).hunger >= @weather.patience }
   claim if result == :nightfall { @letters_left() == 0 }
+
+  // Night falls only on a chick that the word it holds couldn't save, and then it doesn't linger.
+  claim if result == :nightfall {
+    any beak: Beak { is_out_of_reach(@chick(beak), @weather) }
+  }
+
+  claim if result is none and @letters_left() == 0 {
+    every beak: Beak { not is_out_of_reach(@chick(beak), @weather) }
+  }
+
   claim if result is none {
     every beak: Beak { @chick(beak).hunger < @weather.patience }
   }
@@ -95,6 +137,12 @@ pub fn Game.ending(self) -> Ending? {
   if Beak.all.first_where(beak => @strength(beak) <= 0) is some(beak) { return :too_hungry(beak) }
   if @letter() is none and not Beak.all.all(beak => @is_grown(beak)) { return :nightfall }
   none
+}
+
+// Whether the chick would still be short of feathers, even if it digested what it holds.
+spec fn is_out_of_reach(chick: Chick, weather: Weather) -> Bool {
+  last_meal = if listed.words.has(chick.letters) { chick.letters.size - 2 } else { 0 }
+  chick.feathers() + last_meal < weather.feathers_to_fledge
 }
 
 // Says why a move can't be made, or returns none if it can.
@@ -128,6 +176,16 @@ pub fn Game.play(edit self, move: Move) {
   claim if succeeds {
     follows(old self, move, self) and @moves == old @moves + [move]
   }
+
+  // A drop adds the robin's letter to the grass, and nothing else changes what lies there.
+  claim if succeeds and move == :drop {
+    old @letter() is some(letter) and @dropped() == old @dropped() + [letter]
+  } else {
+    @dropped() == old @dropped()
+  }
+
+  // Digesting never loses the day, so the last words can be digested in any order.
+  claim if succeeds and move is :digest(_) { @ending() is none or @ending() == :fledged }
 
   // No move takes a feather away, or disturbs a chick that has flown.
   claim every beak: Beak { @chick(beak).feathers() >= old @chick(beak).feathers() }
@@ -168,9 +226,9 @@ spec fn is_serving(before: Game, eater: Beak?, after: Game) -> Bool {
     (was, now) = (before.chick(beak), after.chick(beak))
     now.meals == was.meals
       and if beak == eater {
-        now.hunger == 0
+        now.letters.bytes == was.letters.bytes + [letter] and now.hunger == 0
       } else {
-        before.has_fledged(beak) or now.hunger == was.hunger + 1
+        now.letters == was.letters and (before.has_fledged(beak) or now.hunger == was.hunger + 1)
       }
   }
 }
@@ -178,6 +236,11 @@ spec fn is_serving(before: Game, eater: Beak?, after: Game) -> Bool {
 fn Game.serve(edit self, eater: Beak?) {
   proved require @letter() is some(letter)
     and (eater is not some(beak) or @chick(beak).accepts(letter))
+  claim is_serving(old self, eater, self)
+  claim @weather == old @weather and @supply == old @supply and @moves == old @moves
+  claim every beak: Beak {
+    if beak != eater and old @has_fledged(beak) { @chick(beak) == old @chick(beak) }
+  }
 
   letter = @supply[@served.size]
   for beak in Beak.all {

@@ -49,6 +49,32 @@ test "the day is lost when a chick has missed too many letters" {
   expect game.play(:drop) fails Refusal.day_is_over
 }
 
+test "a chick can miss 20 letters in sunny weather, 16 in breezy and 12 in stormy" {
+  for (weather, limit) in [(Weather.sunny, 20), (Weather.breezy, 16), (Weather.stormy, 12)] {
+    var game = start("a".repeat(40), weather: weather)
+    game.drop(limit - 1)
+    expect game.ending() is none
+    game.drop(1)
+    expect game.ending() == :too_hungry(:pip)
+  }
+}
+
+test "a chick fledges on 4 feathers in sunny weather, 5 in breezy and 6 in stormy" {
+  for (word, fledges) in [
+    ("stork", [false, false, false]),
+    ("spider", [true, false, false]),
+    ("spiders", [true, true, false]),
+    ("crickets", [true, true, true]),
+  ] {
+    for weather in Weather.all {
+      var game = start("{word}x", weather: weather)
+      game.feed(:moss, word.size)
+      game.play(:digest(:moss))
+      expect game.has_fledged(:moss) == fledges[Int(weather)]
+    }
+  }
+}
+
 // Each chick is fed one letter of its word in turn.
 fn feed_in_turn(words: [Str; 4]) -> Game {
   var letters = ""
