@@ -2,15 +2,17 @@
 import random { Rng }
 import ./chick { Letter, feathers_from }
 import ./game { Beak, Game, Move }
+import ./menu { is_edible, menu }
 import ./weather { Weather }
 
-const menu_text: Str = embed "words/menu.txt"
-
-// The words that the robin hunts for. The player may spell any listed word from their letters.
-const menu: List<Text> = menu_text.words().list().map(word => copy word)
+part proofs/day
 
 // A word, and the chick that the robin meant it for.
-pub data Course { beak: Beak, word: Text }
+pub type Course { pub readonly beak: Beak, pub readonly word: Text }
+  claim is_edible(@word)
+
+// One letter of a course.
+data Bite { beak: Beak, letter: Letter, ends_word: Bool }
 
 pub type Day {
   pub readonly weather: Weather,
@@ -20,9 +22,40 @@ pub type Day {
   supply: List<Letter>,
   // The moves that feed each chick its own courses.
   pub readonly plan: List<Move>,
+  // The chick that each letter of the supply was meant for.
+  meant: ProofOnly<List<Bite>>,
 }
+  // The supply is listed words, interleaved: the letters meant for a chick spell its words in
+  // order.
+  claim @supply == @meant.map(bite => bite.letter)
+  claim every beak: Beak {
+    share(@meant, beak).map(bite => u8(bite.letter))
+      == courses_for(@courses + @spare_courses, beak).flat_map(course => course.word.bytes)
+  }
+  claim @spare_courses.size == @weather.spare_words
   // Every day can be won.
   claim is_winning(@weather, @supply, @plan)
+
+spec fn share(bites: [Bite], beak: Beak) -> [Bite] { bites.filter(bite => bite.beak == beak) }
+
+spec fn courses_for(courses: [Course], beak: Beak) -> [Course] {
+  courses.filter(course => course.beak == beak)
+}
+
+spec fn spelled(course: Course) -> [Bite] {
+  claim result.size == course.word.size
+  claim result.map(bite => u8(bite.letter)) == course.word.bytes
+
+  range_list(0, course.word.size).map(i => Bite {
+    beak: course.beak,
+    letter: Letter(course.word[i]),
+    ends_word: i == course.word.size - 1,
+  })
+}
+
+spec fn strand(courses: [Course], beak: Beak) -> [Bite] {
+  courses_for(courses, beak).flat_map(spelled)
+}
 
 fn is_winning(weather: Weather, supply: [Letter], moves: [Move]) -> Bool {
   var game = Game(weather, supply)
@@ -35,16 +68,27 @@ fn is_winning(weather: Weather, supply: [Letter], moves: [Move]) -> Bool {
 
 // The same seed and weather always give the same day.
 pub fn Day.new(seed: Int, weather: Weather) -> Day {
+  claim result.weather == weather
+
   var rng = random.stream(seed, Int(weather))
-  var words = menu
+  var words = menu.words
   rng.shuffle(edit words)
   courses = choose_courses(edit words, weather)
   spare_courses = choose_spares(edit words, weather)
   bites = interleave(courses, weather, edit rng)
-  supply = (bites + interleave(spare_courses, weather, edit rng)).map(bite => bite.letter)
+  all_bites = bites + interleave(spare_courses, weather, edit rng)
+  supply = all_bites.map(bite => bite.letter)
   plan = bites.flat_map(moves_for)
+  prove every beak: Beak {
+    share(all_bites, beak).map(bite => u8(bite.letter))
+      == courses_for(courses + spare_courses, beak).flat_map(course => course.word.bytes)
+  } by {
+    prove share(all_bites, beak) == strand(courses + spare_courses, beak)
+    spelling_keeps_the_letters(courses_for(courses + spare_courses, beak))
+  }
+
   if not is_winning(weather, supply, plan) { panic("the robin's plan doesn't fledge the brood") }
-  Day { weather, courses, spare_courses, supply, plan }
+  Day { weather, courses, spare_courses, supply, plan, meant: proof_only(all_bites) }
 }
 
 pub fn Day.start(self) -> Game { Game(@weather, @supply) }
@@ -59,9 +103,16 @@ pub fn Day.after(self, moves: [Move]) -> Game {
   game
 }
 
-fn next_word(edit words: List<Text>) -> Text { words.pop() else panic("the menu is too short") }
+fn next_word(edit words: List<Text>) -> Text {
+  claim old words == words + [result]
+
+  words.pop() else panic("the menu is too short")
+}
 
 fn choose_courses(edit words: List<Text>, weather: Weather) -> List<Course> {
+  proved require every word in words { is_edible(word) }
+  claim every word in words { is_edible(word) }
+
   var courses = List<Course>()
   for beak in Beak.all {
     var feathers = 0
@@ -76,13 +127,14 @@ fn choose_courses(edit words: List<Text>, weather: Weather) -> List<Course> {
 }
 
 fn choose_spares(edit words: List<Text>, weather: Weather) -> List<Course> {
+  proved require every word in words { is_edible(word) }
+  claim result.size == weather.spare_words
+
   List.filled_by(weather.spare_words, i => Course {
     beak: Beak.all[i % 4],
     word: next_word(edit words),
   })
 }
-
-data Bite { beak: Beak, letter: Letter, ends_word: Bool }
 
 fn moves_for(bite: Bite) -> List<Move> {
   if bite.ends_word { [:feed(bite.beak), :digest(bite.beak)] } else { [:feed(bite.beak)] }
@@ -92,6 +144,8 @@ fn moves_for(bite: Bite) -> List<Move> {
 data Queue { bites: Deque<Bite> = Deque(), wait: Int = 0 }
 
 fn queue_for(beak: Beak, courses: [Course]) -> Queue {
+  claim result.bites.items() == strand(courses, beak) and result.wait == 0
+
   var queue = Queue {}
   for course in courses.filter(course => course.beak == beak) {
     for i, byte in course.word.bytes {
@@ -108,21 +162,41 @@ fn queue_for(beak: Beak, courses: [Course]) -> Queue {
 
 // Shuffles the chicks' letters together, and keeps each chick's own in order.
 fn interleave(courses: [Course], weather: Weather, edit rng: Rng) -> List<Bite> {
+  claim every beak: Beak { share(result, beak) == strand(courses, beak) }
+
   var queues = Beak.all.map(beak => queue_for(beak, courses))
   var bites = List<Bite>()
   loop {
-    queues.retain(queue => not queue.bites.is_empty())
-    turn = next_turn(queues, weather, edit rng) else return bites
-    for i in 0..queues.size {
-      queues[i].wait = if i == turn { 0 } else { queues[i].wait + 1 }
+    invariant queues.size == 4
+    invariant every beak: Beak {
+      share(bites, beak) + queues[Int(beak)].bites.items() == strand(courses, beak)
     }
 
-    bites.push(queues[turn].bites.pop_front() else panic("an empty queue was kept"))
+    invariant every beak: Beak {
+      every bite in queues[Int(beak)].bites { bite.beak == beak }
+    }
+
+    turn = next_turn(queues, weather, edit rng) else return bites
+    for beak in Beak.all {
+      queues[Int(beak)].wait = if beak == turn { 0 } else { queues[Int(beak)].wait + 1 }
+    }
+
+    bites.push(queues[Int(turn)].bites.pop_front() else panic("an empty queue had a turn"))
   }
 }
 
-// Any chick may be next, unless one has waited for half of its patience. Then that one goes first.
-fn next_turn(queues: [Queue], weather: Weather, edit rng: Rng) -> Int? {
-  hungriest = try queues.find_max_by(queue => queue.wait)
-  if queues[hungriest].wait >= weather.patience / 2 { hungriest } else { rng.below(queues.size) }
+// Any chick that has bites to come may be next, unless one has waited for half of its patience.
+// Then that one goes first.
+fn next_turn(queues: [Queue], weather: Weather, edit rng: Rng) -> Beak? {
+  proved require queues.size == 4
+  claim if result is some(beak) {
+    not queues[Int(beak)].bites.is_empty()
+  } else {
+    every beak: Beak { queues[Int(beak)].bites.is_empty() }
+  }
+
+  waiting = Beak.all.filter(beak => not queues[Int(beak)].bites.is_empty())
+  hungriest = try waiting.max_by(beak => queues[Int(beak)].wait)
+  if queues[Int(hungriest)].wait >= weather.patience / 2 { return hungriest }
+  waiting[rng.below(waiting.size)]
 }

@@ -3,7 +3,7 @@ import ./helpers { fingerprint }
 import ./journal { Nest }
 import ./lexicon { listed }
 
-expect menu.filter(word => not listed.has(word)) == []
+expect menu.words.filter(word => not listed.has(word)) == []
 
 fn letters_of(courses: [Course], beak: Beak) -> Text {
   courses.filter(course => course.beak == beak).map(course => course.word).join("")
