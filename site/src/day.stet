@@ -54,7 +54,34 @@ spec fn spelled(course: Course) -> [Bite] {
 }
 
 spec fn strand(courses: [Course], beak: Beak) -> [Bite] {
+  claim every bite in result { bite.beak == beak }
+
   courses_for(courses, beak).flat_map(spelled)
+}
+
+// The last course fledges the chick, and those before it don't.
+spec fn is_just_enough(courses: [Course], weather: Weather) -> Bool {
+  courses.size > 0
+    and feathers_in(courses[..courses.size - 1])
+      < weather.feathers_to_fledge
+      <= feathers_in(courses)
+}
+
+spec fn feathers_in(courses: [Course]) -> Int { courses.sum(course => course.word.size - 2) }
+
+// How many bites have gone elsewhere since the chick's last one.
+spec fn missed(bites: [Bite], beak: Beak) -> Int {
+  claim 0 <= result <= bites.size
+
+  last = bites.last() else return 0
+  if last.beak == beak { 0 } else { missed(bites[..bites.size - 1], beak) + 1 }
+}
+
+// After these bites, no chick that has more to come is too hungry.
+spec fn is_in_time(bites: [Bite], courses: [Course], weather: Weather) -> Bool {
+  every beak: Beak {
+    share(bites, beak).size >= strand(courses, beak).size or missed(bites, beak) < weather.patience
+  }
 }
 
 fn is_winning(weather: Weather, supply: [Letter], moves: [Move]) -> Bool {
@@ -112,11 +139,20 @@ fn next_word(edit words: List<Text>) -> Text {
 fn choose_courses(edit words: List<Text>, weather: Weather) -> List<Course> {
   proved require every word in words { is_edible(word) }
   claim every word in words { is_edible(word) }
+  claim every beak: Beak { is_just_enough(courses_for(result, beak), weather) }
 
   var courses = List<Course>()
   for beak in Beak.all {
+    spec before = courses
     var feathers = 0
     while feathers < weather.feathers_to_fledge {
+      invariant feathers == feathers_in(courses_for(courses, beak))
+      invariant feathers < weather.feathers_to_fledge
+        or is_just_enough(courses_for(courses, beak), weather)
+      invariant every other: Beak {
+        other == beak or courses_for(courses, other) == courses_for(before, other)
+      }
+
       word = next_word(edit words)
       feathers += feathers_from(word)
       courses.push(Course { beak, word })
@@ -163,34 +199,67 @@ fn queue_for(beak: Beak, courses: [Course]) -> Queue {
 // Shuffles the chicks' letters together, and keeps each chick's own in order.
 fn interleave(courses: [Course], weather: Weather, edit rng: Rng) -> List<Bite> {
   claim every beak: Beak { share(result, beak) == strand(courses, beak) }
+  claim every count in 0..=result.size { is_in_time(result[..count], courses, weather) }
 
-  var queues = Beak.all.map(beak => queue_for(beak, courses))
+  var queues = [
+    queue_for(:pip, courses),
+    queue_for(:tuck, courses),
+    queue_for(:moss, courses),
+    queue_for(:dot, courses),
+  ]
   var bites = List<Bite>()
   loop {
-    invariant queues.size == 4
     invariant every beak: Beak {
       share(bites, beak) + queues[Int(beak)].bites.items() == strand(courses, beak)
     }
 
-    invariant every beak: Beak {
-      every bite in queues[Int(beak)].bites { bite.beak == beak }
-    }
+    invariant every beak: Beak { queues[Int(beak)].wait == missed(bites, beak) }
+    invariant every beak: Beak { has_turn_soon(queues, beak, weather) }
+    invariant every count in 0..=bites.size { is_in_time(bites[..count], courses, weather) }
 
     turn = next_turn(queues, weather, edit rng) else return bites
-    for beak in Beak.all {
-      queues[Int(beak)].wait = if beak == turn { 0 } else { queues[Int(beak)].wait + 1 }
-    }
-
-    bites.push(queues[Int(turn)].bites.pop_front() else panic("an empty queue had a turn"))
+    bite = take_turn(edit queues, turn)
+    prove bite == strand(courses, turn)[share(bites, turn).size] and bite.beak == turn
+    bites.push(bite)
   }
+}
+
+fn take_turn(edit queues: [Queue; 4], turn: Beak) -> Bite {
+  claim every beak: Beak {
+    (was, now) = ((old queues)[Int(beak)], queues[Int(beak)])
+    if beak == turn {
+      was.bites.items() == [result] + now.bites.items() and now.wait == 0
+    } else {
+      was.bites.items() == now.bites.items() and now.wait == was.wait + 1
+    }
+  }
+
+  for beak in Beak.all {
+    queues[Int(beak)].wait = if beak == turn { 0 } else { queues[Int(beak)].wait + 1 }
+  }
+
+  queues[Int(turn)].bites.pop_front() else panic("an empty queue had a turn")
+}
+
+// Once a chick has waited for half of its patience, only those that have waited as long can go
+// before it, and each of them only once.
+spec fn has_turn_soon(queues: [Queue; 4], beak: Beak, weather: Weather) -> Bool {
+  queue = queues[Int(beak)]
+  as_hungry = Beak.all.count(
+    other => not queues[Int(other)].bites.is_empty() and queues[Int(other)].wait >= queue.wait
+  )
+  queue.bites.is_empty() or queue.wait + as_hungry <= weather.patience / 2 + 4
 }
 
 // Any chick that has bites to come may be next, unless one has waited for half of its patience.
 // Then that one goes first.
-fn next_turn(queues: [Queue], weather: Weather, edit rng: Rng) -> Beak? {
-  proved require queues.size == 4
+fn next_turn(queues: [Queue; 4], weather: Weather, edit rng: Rng) -> Beak? {
   claim if result is some(beak) {
-    not queues[Int(beak)].bites.is_empty()
+    not queues[Int(beak)].bites.is_empty() and every other: Beak {
+      queues[Int(other)].bites.is_empty()
+        or queues[Int(other)].wait < weather.patience / 2
+        or queues[Int(other)].wait <= queues[Int(beak)].wait
+    }
   } else {
     every beak: Beak { queues[Int(beak)].bites.is_empty() }
   }
