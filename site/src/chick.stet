@@ -13,8 +13,10 @@ pub type Chick {
   claim @letters == "" or listed.words.any(word => word.starts_with(@letters))
   claim every meal in @meals { listed.words.has(meal) }
 
+pub spec fn Chick.is_new(self) -> Bool { @letters == "" and @meals.is_empty() and @hunger == 0 }
+
 pub fn Chick.new() -> Chick {
-  claim result.letters == "" and result.meals.is_empty() and result.hunger == 0
+  claim result.is_new()
 
   Chick { letters: "", meals: [], hunger: 0 }
 }
@@ -23,8 +25,12 @@ pub fn Chick.new() -> Chick {
 // short ones.
 pub fn feathers_from(word: Str) -> Int { word.size - 2 }
 
+// The feathers that the chick's meals are worth, as README.md counts them.
+pub spec fn Chick.growth(self) -> Int { @meals.sum(meal => meal.size - 2) }
+
 pub fn Chick.feathers(self) -> Int {
-  claim result == @meals.sum(meal => meal.size - 2)
+  claim result == @growth()
+  claim never panics
 
   @meals.sum(meal => feathers_from(meal))
 }

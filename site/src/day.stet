@@ -1,7 +1,8 @@
 // Makes a day's supply of letters, by interleaving words that would fledge all four chicks in time.
 import random { Rng }
-import ./chick { Letter, feathers_from }
-import ./game { Beak, Game, Move }
+import ./chick { Chick, Letter, feathers_from }
+import ./game { Beak, Game, Move, follows }
+import ./lexicon { listed }
 import ./menu { is_edible, menu }
 import ./weather { Weather }
 
@@ -22,19 +23,28 @@ pub type Day {
   supply: List<Letter>,
   // The moves that feed each chick its own courses.
   pub readonly plan: List<Move>,
-  // The chick that each letter of the supply was meant for.
-  meant: ProofOnly<List<Bite>>,
+  // These say which chick each letter of the supply was meant for.
+  bites: ProofOnly<List<Bite>>,
+  spare_bites: ProofOnly<List<Bite>>,
 }
-  // The supply is listed words, interleaved: the letters meant for a chick spell its words in
-  // order.
-  claim @supply == @meant.map(bite => bite.letter)
-  claim every beak: Beak {
-    share(@meant, beak).map(bite => u8(bite.letter))
-      == courses_for(@courses + @spare_courses, beak).flat_map(course => course.word.bytes)
-  }
+  // The supply is the courses, interleaved, and then the spare ones.
+  claim @supply == (@bites + @spare_bites).map(bite => bite.letter)
+  claim is_interleaving_of(@bites, @courses) and is_interleaving_of(@spare_bites, @spare_courses)
   claim @spare_courses.size == @weather.spare_words
-  // Every day can be won.
+  // Every day can be won. The plan gives each letter to the chick that it was meant for, so it
+  // drops none, and it needs none of the spare words.
+  claim every beak: Beak { is_just_enough(courses_for(@courses, beak), @weather) }
+  claim @plan == plan_for(@bites)
   claim is_winning(@weather, @supply, @plan)
+  claim not @plan.has(:drop)
+
+// The letters that are meant for each chick spell its own words, in order.
+spec fn is_interleaving_of(bites: [Bite], courses: [Course]) -> Bool {
+  every beak: Beak {
+    share(bites, beak).map(bite => u8(bite.letter))
+      == courses_for(courses, beak).flat_map(course => course.word.bytes)
+  }
+}
 
 spec fn share(bites: [Bite], beak: Beak) -> [Bite] { bites.filter(bite => bite.beak == beak) }
 
@@ -57,6 +67,15 @@ spec fn strand(courses: [Course], beak: Beak) -> [Bite] {
   claim every bite in result { bite.beak == beak }
 
   courses_for(courses, beak).flat_map(spelled)
+}
+
+// Feeds each bite to its chick, and digests each word as soon as it's whole.
+spec fn plan_for(bites: [Bite]) -> [Move] {
+  bites.flat_map(bite => if bite.ends_word {
+    [Move.feed(bite.beak), Move.digest(bite.beak)]
+  } else {
+    [Move.feed(bite.beak)]
+  })
 }
 
 // The last course fledges the chick, and those before it don't.
@@ -85,6 +104,8 @@ spec fn is_in_time(bites: [Bite], courses: [Course], weather: Weather) -> Bool {
 }
 
 fn is_winning(weather: Weather, supply: [Letter], moves: [Move]) -> Bool {
+  claim never panics
+
   var game = Game(weather, supply)
   for move in moves {
     game.play(move) catch _ { return false }
@@ -96,6 +117,8 @@ fn is_winning(weather: Weather, supply: [Letter], moves: [Move]) -> Bool {
 // The same seed and weather always give the same day.
 pub fn Day.new(seed: Int, weather: Weather) -> Day {
   claim result.weather == weather
+  claim never panics
+  claim terminates
 
   var rng = random.stream(seed, Int(weather))
   var words = menu.words
@@ -103,19 +126,27 @@ pub fn Day.new(seed: Int, weather: Weather) -> Day {
   courses = choose_courses(edit words, weather)
   spare_courses = choose_spares(edit words, weather)
   bites = interleave(courses, weather, edit rng)
-  all_bites = bites + interleave(spare_courses, weather, edit rng)
-  supply = all_bites.map(bite => bite.letter)
+  spare_bites = interleave(spare_courses, weather, edit rng)
+  supply = bites.map(bite => bite.letter) + spare_bites.map(bite => bite.letter)
   plan = bites.flat_map(moves_for)
-  prove every beak: Beak {
-    share(all_bites, beak).map(bite => u8(bite.letter))
-      == courses_for(courses + spare_courses, beak).flat_map(course => course.word.bytes)
-  } by {
-    prove share(all_bites, beak) == strand(courses + spare_courses, beak)
-    spelling_keeps_the_letters(courses_for(courses + spare_courses, beak))
-  }
+  proof strands_are_interleaved(bites, courses)
+  proof strands_are_interleaved(spare_bites, spare_courses)
+  proof strand_has_bites(spare_courses)
+  prove spare_bites.size > 0
+  prove plan == plan_for(bites)
+  proof plan_wins(weather, courses, bites, supply, plan)
 
+  // `never panics` proves that this check passes.
   if not is_winning(weather, supply, plan) { panic("the robin's plan doesn't fledge the brood") }
-  Day { weather, courses, spare_courses, supply, plan, meant: proof_only(all_bites) }
+  Day {
+    weather,
+    courses,
+    spare_courses,
+    supply,
+    plan,
+    bites: proof_only(bites),
+    spare_bites: proof_only(spare_bites),
+  }
 }
 
 pub fn Day.start(self) -> Game { Game(@weather, @supply) }
@@ -131,6 +162,7 @@ pub fn Day.after(self, moves: [Move]) -> Game {
 }
 
 fn next_word(edit words: List<Text>) -> Text {
+  proved require words.size > 0
   claim old words == words + [result]
 
   words.pop() else panic("the menu is too short")
@@ -138,14 +170,21 @@ fn next_word(edit words: List<Text>) -> Text {
 
 fn choose_courses(edit words: List<Text>, weather: Weather) -> List<Course> {
   proved require every word in words { is_edible(word) }
+  proved require words.size >= 24
   claim every word in words { is_edible(word) }
+  claim words.size >= old words.size - 24 and result.size <= 24
+  claim never panics
   claim every beak: Beak { is_just_enough(courses_for(result, beak), weather) }
 
   var courses = List<Course>()
-  for beak in Beak.all {
+  for seat, beak in Beak.all {
+    invariant words.size + courses.size == old words.size and courses.size <= 6 * seat
+
     spec before = courses
     var feathers = 0
     while feathers < weather.feathers_to_fledge {
+      invariant words.size + courses.size == old words.size
+        and courses.size <= before.size + min(feathers, 6)
       invariant feathers == feathers_in(courses_for(courses, beak))
       invariant feathers < weather.feathers_to_fledge
         or is_just_enough(courses_for(courses, beak), weather)
@@ -164,7 +203,9 @@ fn choose_courses(edit words: List<Text>, weather: Weather) -> List<Course> {
 
 fn choose_spares(edit words: List<Text>, weather: Weather) -> List<Course> {
   proved require every word in words { is_edible(word) }
+  proved require words.size >= weather.spare_words
   claim result.size == weather.spare_words
+  claim never panics
 
   List.filled_by(weather.spare_words, i => Course {
     beak: Beak.all[i % 4],
@@ -200,6 +241,8 @@ fn queue_for(beak: Beak, courses: [Course]) -> Queue {
 fn interleave(courses: [Course], weather: Weather, edit rng: Rng) -> List<Bite> {
   claim every beak: Beak { share(result, beak) == strand(courses, beak) }
   claim every count in 0..=result.size { is_in_time(result[..count], courses, weather) }
+  claim never panics
+  claim terminates
 
   var queues = [
     queue_for(:pip, courses),
@@ -209,6 +252,7 @@ fn interleave(courses: [Course], weather: Weather, edit rng: Rng) -> List<Bite> 
   ]
   var bites = List<Bite>()
   loop {
+    decreases bites_left(queues)
     invariant every beak: Beak {
       share(bites, beak) + queues[Int(beak)].bites.items() == strand(courses, beak)
     }
@@ -224,7 +268,15 @@ fn interleave(courses: [Course], weather: Weather, edit rng: Rng) -> List<Bite> 
   }
 }
 
+spec fn bites_left(queues: [Queue; 4]) -> Int {
+  queues[0].bites.size + queues[1].bites.size + queues[2].bites.size + queues[3].bites.size
+}
+
 fn take_turn(edit queues: [Queue; 4], turn: Beak) -> Bite {
+  proved require not queues[Int(turn)].bites.is_empty()
+  proved require every beak: Beak { queues[Int(beak)].wait < Int.max_value() }
+  claim never panics
+  claim bites_left(queues) < bites_left(old queues)
   claim every beak: Beak {
     (was, now) = ((old queues)[Int(beak)], queues[Int(beak)])
     if beak == turn {

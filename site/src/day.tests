@@ -51,15 +51,15 @@ test "the whole supply is the day's words, interleaved" (seed: Int, weather: Wea
   expect day.spare_courses.size == weather.spare_words
 }
 
-test "each day for ten years can be made, and no two are alike" {
+test "each day for ten years either side of 2027 can be made, and no two are alike" {
   set_time_limit(120s)
   first = Date { year: 2027, month: 1, day: 1 }.day_number()
   var supplies = Set<List<Letter>>()
-  for seed in first..first + 3653 {
+  for seed in first - 3653..first + 3653 {
     for weather in Weather.all { supplies.add(Day(seed, weather).supply) }
   }
 
-  expect supplies.size == 3 * 3653
+  expect supplies.size == 3 * 2 * 3653
 }
 
 // A saved game is only its moves, so it would be cut short if its day's letters changed.

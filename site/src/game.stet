@@ -50,7 +50,7 @@ spec fn served_to(served: [Serving], eater: Beak?) -> [u8] {
 pub fn Game.new(weather: Weather, supply: [Letter]) -> Game {
   claim result.weather == weather and result.supply == supply
   claim result.served.is_empty() and result.moves.is_empty()
-  claim every beak: Beak { result.chick(beak) == Chick() }
+  claim every beak: Beak { result.chick(beak).is_new() }
 
   Game { weather, supply, served: [], moves: [], chicks: [Chick(), Chick(), Chick(), Chick()] }
 }
@@ -60,6 +60,8 @@ pub fn Game.chick(self, beak: Beak) -> read Chick {
 
   @chicks[Int(beak)]
 }
+
+pub spec fn Game.all_letters(self) -> [Letter] { @supply }
 
 pub fn Game.letters_left(self) -> Int {
   claim result + @served.size == @supply.size
@@ -98,6 +100,8 @@ pub fn Game.dropped(self) -> List<Letter> {
 }
 
 pub fn Game.has_fledged(self, beak: Beak) -> Bool {
+  claim result == (@chick(beak).growth() >= @weather.feathers_to_fledge)
+
   @chick(beak).feathers() >= @weather.feathers_to_fledge
 }
 
@@ -115,6 +119,8 @@ pub fn Game.strength(self, beak: Beak) -> Int {
 
 // This is none while the day goes on. After the last letter, there's still time to digest.
 pub fn Game.ending(self) -> Ending? {
+  claim never panics
+  claim terminates
   claim (result == :fledged)
     == every beak: Beak { @chick(beak).feathers() >= @weather.feathers_to_fledge }
   claim if result is some(:too_hungry(beak)) { @chick(beak).hunger >= @weather.patience }
@@ -147,6 +153,8 @@ spec fn is_out_of_reach(chick: Chick, weather: Weather) -> Bool {
 
 // Says why a move can't be made, or returns none if it can.
 pub fn Game.refusal(self, move: Move) -> Refusal? {
+  claim never panics
+  claim terminates
   claim (result is none)
     == (@ending() is none and match move {
       :feed(beak) =>
@@ -167,9 +175,16 @@ pub fn Game.refusal(self, move: Move) -> Refusal? {
   }
 }
 
-pub fn Game.allows(self, move: Move) -> Bool { @refusal(move) is none }
+pub fn Game.allows(self, move: Move) -> Bool {
+  claim never panics
+  claim terminates
+
+  @refusal(move) is none
+}
 
 pub fn Game.play(edit self, move: Move) {
+  claim never panics
+  claim terminates
   claim succeeds == old @allows(move)
   claim if fails { identical(self, old self) }
   claim @weather == old @weather and @supply == old @supply
@@ -204,8 +219,8 @@ pub fn Game.play(edit self, move: Move) {
 }
 
 // What each move does.
-spec fn follows(before: Game, move: Move, after: Game) -> Bool {
-  match move {
+pub spec fn follows(before: Game, move: Move, after: Game) -> Bool {
+  after.weather == before.weather and after.supply == before.supply and match move {
     :feed(beak) => is_serving(before, beak, after)
     :drop => is_serving(before, none, after)
     :digest(eater) => after.served == before.served and every beak: Beak {
@@ -228,7 +243,9 @@ spec fn is_serving(before: Game, eater: Beak?, after: Game) -> Bool {
       and if beak == eater {
         now.letters.bytes == was.letters.bytes + [letter] and now.hunger == 0
       } else {
-        now.letters == was.letters and (before.has_fledged(beak) or now.hunger == was.hunger + 1)
+        now.letters == was.letters
+          and now.hunger
+            == was.hunger + if was.growth() >= before.weather.feathers_to_fledge { 0 } else { 1 }
       }
   }
 }
@@ -236,6 +253,9 @@ spec fn is_serving(before: Game, eater: Beak?, after: Game) -> Bool {
 fn Game.serve(edit self, eater: Beak?) {
   proved require @letter() is some(letter)
     and (eater is not some(beak) or @chick(beak).accepts(letter))
+  proved require every beak: Beak { @chick(beak).hunger < @weather.patience }
+  claim never panics
+  claim terminates
   claim is_serving(old self, eater, self)
   claim @weather == old @weather and @supply == old @supply and @moves == old @moves
   claim every beak: Beak {
