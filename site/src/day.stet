@@ -224,8 +224,14 @@ fn queue_for(beak: Beak, courses: [Course]) -> Queue {
   claim result.bites.items() == strand(courses, beak) and result.wait == 0
 
   var queue = Queue {}
-  for course in courses.filter(course => course.beak == beak) {
+  own = courses.filter(course => course.beak == beak)
+  for done, course in own {
+    // These two invariants spare the prover a long search.
+    invariant queue.bites.items() == own[..done].flat_map(spelled)
+
     for i, byte in course.word.bytes {
+      invariant queue.bites.items() == own[..done].flat_map(spelled) + spelled(course)[..i]
+
       queue.bites.push_back(Bite {
         beak,
         letter: Letter(byte),
@@ -259,6 +265,8 @@ fn interleave(courses: [Course], weather: Weather, edit rng: Rng) -> List<Bite> 
 
     invariant every beak: Beak { queues[Int(beak)].wait == missed(bites, beak) }
     invariant every beak: Beak { has_turn_soon(queues, beak, weather) }
+
+    // Half of a chick's patience and three more turns is less than all of it, in any weather.
     invariant every count in 0..=bites.size { is_in_time(bites[..count], courses, weather) }
 
     turn = next_turn(queues, weather, edit rng) else return bites

@@ -1,4 +1,8 @@
 // The lemmas behind day.stet's claims. None of this runs.
+//
+// The main one is `plan_wins`. It follows the game a bite at a time, and shows that each chick
+// always holds the start of its next word, and has missed only the bites that `interleave` let it
+// miss.
 part of day
 
 proof fn strands_are_interleaved(bites: [Bite], courses: [Course]) {
@@ -78,13 +82,7 @@ proof fn where_it_is(chick: Chick, own: [Course], count: Int, weather: Weather) 
   done = chick.meals.size
   if done < own.size {
     prove own == own[..done] + [own[done]] + own[done + 1..]
-    prove bites
-      == own[..done].flat_map(spelled) + spelled(own[done]) + own[done + 1..].flat_map(spelled)
-    prove own[..own.size - 1] == own[..done] + own[done..own.size - 1]
     prove every course in own { course.word.size >= 3 }
-    prove feathers_in(own[done..own.size - 1]) >= 0
-  } else {
-    prove own[..done] == own
   }
 }
 
@@ -108,11 +106,7 @@ proof fn next_bite(game: Game, courses: [Course], bites: [Bite], at: Int) {
   claim share(bites[..at + 1], bite.beak).size == share(bites[..at], bite.beak).size + 1
   claim missed(bites[..at + 1], bite.beak) == 0
 
-  prove is_chick_on_course(game, bite.beak, courses, bites[..at])
   prove bites == bites[..at] + [bite] + bites[at + 1..]
-  prove bites[..at + 1] == bites[..at] + [bite]
-  prove share(bites, bite.beak)
-    == share(bites[..at], bite.beak) + [bite] + share(bites[at + 1..], bite.beak)
   where_it_is(chick, own, share(bites[..at], bite.beak).size, game.weather)
 }
 
@@ -139,12 +133,9 @@ proof fn others_wait(before: Game, after: Game, courses: [Course], bites: [Bite]
     other == bites[at].beak or is_chick_on_course(after, other, courses, bites[..at + 1])
   }
 
-  prove bites[..at + 1] == bites[..at] + [bites[at]]
-  prove is_in_time(bites[..at + 1], courses, before.weather)
   prove every other: Beak {
     if other != bites[at].beak { is_chick_on_course(after, other, courses, bites[..at + 1]) }
   } by {
-    prove is_chick_on_course(before, other, courses, bites[..at])
     prove after.chick(other).hunger
       == before.chick(other).hunger
         + if before.chick(other).growth() >= before.weather.feathers_to_fledge { 0 } else { 1 }
@@ -225,7 +216,6 @@ proof fn all_have_fledged(game: Game, courses: [Course], bites: [Bite]) {
   claim every beak: Beak { game.chick(beak).growth() >= game.weather.feathers_to_fledge }
 
   prove every beak: Beak { game.chick(beak).growth() >= game.weather.feathers_to_fledge } by {
-    prove is_chick_on_course(game, beak, courses, bites)
     where_it_is(game.chick(beak), courses_for(courses, beak), share(bites, beak).size, game.weather)
   }
 }
@@ -302,8 +292,6 @@ proof fn plan_is_followed(
 proof fn new_game_is_on_course(game: Game, courses: [Course]) {
   require game.served.is_empty() and every beak: Beak { game.chick(beak).is_new() }
   claim is_on_course(game, courses, [])
-
-  prove every beak: Beak { is_chick_on_course(game, beak, courses, []) }
 }
 
 proof fn moves_of_bite(bites: [Bite], at: Int) {
@@ -314,10 +302,6 @@ proof fn moves_of_bite(bites: [Bite], at: Int) {
   claim plan_for(bites[..at + 1]).size <= plan_for(bites).size
   claim plan_for(bites)[made] == :feed(bites[at].beak)
   claim if bites[at].ends_word { plan_for(bites)[made + 1] == :digest(bites[at].beak) }
-
-  prove bites[..at + 1] == bites[..at] + [bites[at]]
-  prove bites == bites[..at] + [bites[at]] + bites[at + 1..]
-  prove plan_for(bites) == plan_for(bites[..at]) + plan_for([bites[at]]) + plan_for(bites[at + 1..])
 }
 
 // The plan wins, whichever words were chosen and however the turns fell.
@@ -342,8 +326,5 @@ proof fn strand_has_bites(courses: [Course]) {
   require courses.size > 0
   claim strand(courses, courses[0].beak).size > 0
 
-  beak = courses[0].beak
   prove courses == [courses[0]] + courses[1..]
-  prove courses_for(courses, beak) == [courses[0]] + courses_for(courses[1..], beak)
-  prove strand(courses, beak) == spelled(courses[0]) + strand(courses[1..], beak)
 }
