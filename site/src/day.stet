@@ -149,10 +149,18 @@ pub fn Day.new(seed: Int, weather: Weather) -> Day {
   }
 }
 
-pub fn Day.start(self) -> Game { Game(@weather, @supply) }
+pub fn Day.start(self) -> Game {
+  claim result.weather == @weather and result.all_letters() == @supply and result.moves.is_empty()
+
+  Game(@weather, @supply)
+}
 
 // Plays the moves from the start, up to the first that's refused.
 pub fn Day.after(self, moves: [Move]) -> Game {
+  claim result.weather == @weather and result.all_letters() == @supply
+  claim moves.starts_with(result.moves)
+  claim if moves.get(result.moves.size) is some(next) { not result.allows(next) }
+
   var game = @start()
   for move in moves {
     game.play(move) catch _ { break }

@@ -21,6 +21,7 @@ pub type StarCount = Int where 0 <= it <= 3
 
 pub fn stars(game: Game, take_backs: Int) -> List<Star> {
   claim result.size <= 3
+  claim result.size == Star.all.count(star => result.has(star))
   claim result.has(:fledged) == every beak: Beak { game.has_fledged(beak) }
   claim result.has(:thrifty) == (result.has(:fledged) and game.dropped().size <= 8)
   claim result.has(:unaided) == (result.has(:fledged) and take_backs == 0)
@@ -50,6 +51,14 @@ pub fn Journal.record(edit self, nest: Nest, game: Game, take_backs: Size) {
   // Playing again never costs a star that was earned, at this nest or any other.
   claim every key, attempt in old @attempts {
     @attempts.get(key) is some(now) and now.best_stars >= attempt.best_stars
+  }
+
+  // This nest now has the game, and the better of its two scores. No other nest changes.
+  claim @attempt(nest).moves == write_moves(game.moves) and @attempt(nest).take_backs == take_backs
+  claim @attempt(nest).best_stars
+    == max((old self).attempt(nest).best_stars, stars(game, take_backs).size)
+  claim every key: Text {
+    key == nest.key() or @attempts.get(key) == (old @attempts).get(key)
   }
 
   best_stars = max(@attempt(nest).best_stars, stars(game, take_backs).size)

@@ -33,6 +33,8 @@ pub fn write_moves(moves: [Move]) -> Text { moves.map(symbol).as_str() }
 
 pub fn read_moves(text: Str) -> List<Move> { text.bytes.filter_map(move_of) }
 
+pub proof fn moves_read_back(moves: [Move]) { claim read_moves(write_moves(moves)) == moves }
+
 test "moves read back as they were written" (moves: List<Move>) {
   expect read_moves(write_moves(moves)) == moves
 }
