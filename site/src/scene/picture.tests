@@ -1,0 +1,73 @@
+import test_tabs { wait }
+import ../helpers { moves_until_dusk, play }
+import ./reading { Reader, sunny_game }
+
+with test_tabs
+
+fn grass(reader: Reader, count: Int) -> Text {
+  scene = reader.layout()
+  List
+    .filled_by(count, i => reader.tile(scene.litter(i), litter_size, angle: litter_angle(i)))
+    .join("")
+}
+
+// Reads the tiles that are there, from the robin's to the last that's coming.
+fn in_sight(reader: Reader) -> Text {
+  scene = reader.layout()
+  var letters = ""
+  for place in [0.0, 1.0, 2.0, 3.0] {
+    (at, size) = (scene.queue(place), if place == 0.0 { held_size } else { coming_size })
+    if reader.has_tile(at, size) { letters.add(reader.tile(at, size)) }
+  }
+
+  letters
+}
+
+fn bubbles(reader: Reader, with_offer: Bool = false) -> List<Text> {
+  scene = reader.layout()
+  Beak.all.map(beak => reader.bubble(scene.bubble(beak), with_offer: with_offer))
+}
+
+test "all of a wasteful day's dropped letters can be read in the grass, in the order that they fell" {
+  set_time_limit(180s)
+  reader = Reader()
+  reader.show(sunny_game(moves_until_dusk))
+  play(reader.tab, "d")
+  wait(2s)
+  dropped = "STTEOSRNKATCBRBAMODRKRRNROWMAALUUORIGNLNCEDADAEALCTESPRERUT"
+  expect sunny_game(moves_until_dusk + "d").dropped().as_str().upper_ascii() == dropped
+  expect grass(reader, 59) == dropped
+  reader.tab.resize(390, 700, pixel_ratio: 2.0)
+  wait(1s)
+  expect grass(reader, 59) == dropped
+}
+
+test "the robin's letter and the next three can be read, up to the day's last" {
+  set_time_limit(180s)
+  reader = Reader()
+
+  // The robin doesn't bob then, so its letter is always in the same place.
+  reader.tab.set_reduced_motion(true)
+  reader.show(sunny_game("1"))
+  expect in_sight(reader) == "TTEO"
+  play(reader.tab, "2d3")
+  wait(1s)
+  expect in_sight(reader) == "OSTA"
+  play(reader.tab, "z")
+  wait(1s)
+  expect in_sight(reader) == "EOST"
+  reader.show(sunny_game(moves_until_dusk[..moves_until_dusk.size - 2]))
+  expect in_sight(reader) == "OUT"
+}
+
+test "each bubble has its own chick's letters, and then the robin's if the chick would take it" {
+  set_time_limit(180s)
+  reader = Reader()
+  reader.show(sunny_game("313132242311"))
+  expect bubbles(reader) == ["TERN", "STO", "STOR", "A"]
+  expect bubbles(reader, with_offer: true) == ["TERN", "STOK", "STORK", "AK"]
+  play(reader.tab, "q3e22")
+  wait(2s)
+  expect bubbles(reader) == ["", "STOAT", "", "A"]
+  expect bubbles(reader, with_offer: true) == ["I", "STOAT", "I", "AI"]
+}

@@ -1,0 +1,145 @@
+// Reads letters back from the canvas's pixels, as a player would. Fonts differ between machines, so
+// it first learns each letter's shape from the tile on which that letter is coming next.
+import test_tabs { BrowserTab, css, wait }
+import time { Date }
+import ../game { Game }
+import ../helpers { moves_until_dusk, open_game }
+import ../journal { Nest }
+import ../notation { read_moves, write_moves }
+import ../wording { capital }
+import ./geometry { Point }
+import ./layout { Layout }
+
+const canvas = css("canvas")
+
+// A line of text is sampled on a grid. These are shares of the font's size.
+const column_step = 0.05
+const rows = [-0.7, -0.63, -0.56, -0.49, -0.42, -0.35, -0.26, -0.17, -0.09, -0.02]
+
+// Ink is darker than the first of these, and a bubble's faint letter is darker than the second.
+const dark = 150
+const faint = 215
+
+// Which rows of one column of the grid have ink.
+type Column = List<Bool>
+
+pub type Reader { pub readonly tab: BrowserTab, shapes: Map<Text, List<Column>> }
+
+pub fn sunny_game(moves: Str) -> Game {
+  Nest { date: Date { year: 2027, month: 3, day: 1 }, weather: :sunny }.day()
+    .after(read_moves(moves))
+}
+
+pub fn Reader.new() -> Reader {
+  var reader = Reader { tab: open_game(), shapes: Map() }
+  reader.tab.resize(1280, 800, pixel_ratio: 2.0)
+  reader.tab.set_reduced_motion(true)
+  for count in 0..moves_until_dusk.size {
+    game = sunny_game(moves_until_dusk[..count])
+    letter = capital(game.coming().first() else continue)
+    if reader.shapes.has(letter) { continue }
+    reader.show(game)
+    columns = reader.tile_columns(reader.layout().queue(1.0), 0.76, 0.0)
+    first = columns.find_where(column => column.has(true)) else panic("{letter}'s tile is blank")
+    last = columns.find_last_where(column => column.has(true)) else first
+    reader.shapes[letter] = columns[first..last + 1].list()
+  }
+
+  reader.tab.set_reduced_motion(false)
+  reader
+}
+
+// Puts a game of the first sunny nest on the page.
+pub fn Reader.show(self, game: Game) {
+  moves = write_moves(game.moves)
+  @tab.store(:local, "journal", `{"attempts":{"2027-03-01 sunny":{"moves":"` + moves + `"}}}`)
+  wait(1s)
+}
+
+pub fn Reader.layout(self) -> Layout {
+  box = @tab.bounding_box(canvas)
+  Layout(box.width, box.height)
+}
+
+// A tile's face is bare above its letter.
+pub fn Reader.has_tile(self, at: Point, size: F64) -> Bool {
+  scale = @layout().scale
+  color = @tab.color_at(canvas, at.x * scale, (at.y - 24.0 * size) * scale)
+  (color.r, color.g, color.b) == (0xff, 0xf8, 0xe7)
+}
+
+pub fn Reader.tile(self, at: Point, size: F64, angle: F64 = 0.0) -> Text {
+  @spell(@tile_columns(at, size, angle))
+}
+
+// The letters in a bubble, with or without the faint one that's on offer.
+pub fn Reader.bubble(self, at: Point, with_offer: Bool = false) -> Text {
+  @spell(@columns(at.moved(0.0, 10.5), 31.0, 0.0, 55, if with_offer { faint } else { dark }))
+}
+
+fn Reader.tile_columns(self, at: Point, size: F64, angle: F64) -> List<Column> {
+  baseline = at.moved(-15.5 * size * angle.sin(), 15.5 * size * angle.cos())
+  @columns(baseline, 44.0 * size, angle, 11, dark)
+}
+
+// Samples `reach` columns on each side of the middle of a baseline.
+fn Reader.columns(
+  self,
+  middle: Point,
+  font_size: F64,
+  angle: F64,
+  reach: Int,
+  limit: Int,
+) -> List<Column> {
+  scale = @layout().scale
+  List.filled_by(2 * reach + 1, i => rows.map(row => {
+    (across, down) = (F64(i - reach) * column_step * font_size, row * font_size)
+    point = middle.moved(
+      across * angle.cos() - down * angle.sin(),
+      across * angle.sin() + down * angle.cos(),
+    )
+    color = @tab.color_at(canvas, point.x * scale, point.y * scale)
+    max(color.r, max(color.g, color.b)) < limit
+  }))
+}
+
+data Spelling { text: Text, misfits: Int }
+
+// Finds the run of letters and gaps that differs from the columns in the fewest samples.
+fn Reader.spell(self, columns: [Column]) -> Text {
+  var best = [Spelling { text: "", misfits: 0 }].list()
+  for end in 1..=columns.size {
+    gap = Spelling {
+      ..best[end - 1],
+      misfits: best[end - 1].misfits + columns[end - 1].count(is_ink => is_ink),
+    }
+
+    var options = [gap].list()
+    for letter, shape in @shapes {
+      // A letter may be tucked under the one before it, as in "AT", which hides its first columns.
+      for hidden in 0..=3 {
+        start = end - shape.size + hidden
+        if not (0 <= start < end) { continue }
+        options.push(Spelling {
+          text: best[start].text + letter,
+          misfits: best[start].misfits + hidden + misfits(shape[hidden..], columns[start..end]),
+        })
+      }
+    }
+
+    best.push(options.min_by(option => option.misfits) else panic("a gap is always an option"))
+  }
+
+  best[columns.size].text
+}
+
+fn misfits(shape: [Column], seen: [Column]) -> Int {
+  var count = 0
+  for x, column in shape {
+    for y, is_ink in column {
+      if is_ink != seen[x][y] { count += 1 }
+    }
+  }
+
+  count
+}
