@@ -76,6 +76,15 @@ pub fn Bird.draw(self, pen: Pen) {
 }
 
 pub fn Bird.draw_bubble(self, pen: Pen) {
+  // The bubble has this chick's own letters, is gold just for a word, and offers only a letter that
+  // the chick would take.
+  claim Bubble.draw.calls.size == 1
+  claim before Bubble.draw(bubble) {
+    bubble.letters == @game.chick(@beak).letters
+      and bubble.is_word == @game.chick(@beak).has_word()
+      and bubble.offered == if @game.allows(:feed(@beak)) { @game.letter() } else { none }
+  }
+
   chick = @game.chick(@beak)
   offered = if @game.allows(:feed(@beak)) { @game.letter() } else { none }
   bubble = Bubble { letters: chick.letters, offered, is_word: chick.has_word() }

@@ -10,6 +10,9 @@ const bubble_height = 46.0
 
 fn choose_font(pen: Pen, size: F64) { pen.font = "bold {size}px 'Iowan Old Style', Georgia, serif" }
 
+// A claim can name this function's calls, and not the browser's.
+fn write(pen: Pen, text: Str, x: F64, y: F64) { pen.fill_text(text, x, y) }
+
 fn slab(pen: Pen, width: F64, height: F64, drop: F64, color: Str) {
   pen.fill_style = color
   pen.begin_path()
@@ -18,13 +21,16 @@ fn slab(pen: Pen, width: F64, height: F64, drop: F64, color: Str) {
 }
 
 pub fn draw_tile(pen: Pen, letter: Letter, at: Point, size: F64, angle: F64 = 0.0) {
+  claim write.calls.size == 1
+  claim before write(_, text) { text.bytes == [u8(letter) - 32] }
+
   placed(pen, at, size, angle, () => {
     slab(pen, tile_size + 4.0, tile_size + 8.0, 2.0, "#9a7040")
     slab(pen, tile_size, tile_size, 0.0, "#fff8e7")
     choose_font(pen, 44.0)
     pen.text_align = :center
     pen.fill_style = ink
-    pen.fill_text(capital(letter), 0, 15.5)
+    write(pen, capital(letter), 0.0, 15.5)
   })
 }
 
@@ -32,6 +38,8 @@ pub fn draw_tile(pen: Pen, letter: Letter, at: Point, size: F64, angle: F64 = 0.
 pub data Bubble { letters: Str, offered: Letter?, is_word: Bool }
 
 pub fn Bubble.draw(self, pen: Pen, room: F64) {
+  claim @letters == "" or any write(_, text) returned _ { text == @letters.upper_ascii() }
+
   (held, offered) = (@letters.upper_ascii(), @offered.map(capital) else "")
   if held == "" and offered == "" { return }
   choose_font(pen, 31.0)
@@ -45,10 +53,10 @@ pub fn Bubble.draw(self, pen: Pen, room: F64) {
   pen.translate(held_width - text_width / 2.0, 10.5)
   pen.text_align = :right
   pen.fill_style = ink
-  pen.fill_text(held, 0, 0)
+  write(pen, held, 0.0, 0.0)
   pen.text_align = :left
   pen.fill_style = "rgb(58 42 30 / 0.33)"
-  pen.fill_text(offered, 1, 0)
+  write(pen, offered, 1.0, 0.0)
   pen.fill_rect(1, 4, offered_width, 2)
 }
 

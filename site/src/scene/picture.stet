@@ -29,6 +29,13 @@ pub data Picture {
 }
 
 pub fn Picture.draw(self, pen: Pen, layers: Layers) {
+  // No frame leaves out the grass, the letters in the air, the coming ones or a chick's bubble.
+  claim Picture.draw_litter called and Picture.draw_tosses called and Picture.draw_coming called
+  claim Picture.draw_robin_and_letter called
+  claim every beak: Beak {
+    any Bird.draw_bubble(bird) returned _ { bird.beak == beak and identical(bird.game, @game) }
+  }
+
   sway = (@clock * (0.6 + 0.4 * wind(@game.weather))).sin()
   Sky { weather: @game.weather, hour: @motion.hour, clock: @clock }.draw(pen, @layout)
   pen.draw_image(layers.back, 0, 0, @layout.width, @layout.height)
@@ -77,6 +84,15 @@ fn Picture.bird(self, beak: Beak) -> Bird {
 fn litter_angle(index: Int) -> F64 { 0.5 * scatter(index, 50) - 0.25 }
 
 fn Picture.draw_litter(self, pen: Pen) {
+  // Each dropped letter is drawn in its own place, unless it's still on its way there.
+  claim draw_tile.calls.size <= @game.dropped().size
+  claim every i, letter in @game.dropped() {
+    @motion.tosses.any(toss => toss.target == :grass(i))
+      or any draw_tile(_, drawn, at, size) returned _ {
+        drawn == letter and identical(at, @layout.litter(i)) and identical(size, litter_size)
+      }
+  }
+
   for i, letter in @game.dropped() {
     is_falling = @motion.tosses.any(toss => toss.target == :grass(i))
     if not is_falling {
@@ -87,6 +103,9 @@ fn Picture.draw_litter(self, pen: Pen) {
 
 // The coming letters hang on threads. The newest is let down from the leaves.
 fn Picture.draw_coming(self, pen: Pen, sway: F64) {
+  claim draw_tile.calls.size == @game.coming().size
+  claim before draw_tile(_, letter) { @game.coming().get(draw_tile.calls.size) == letter }
+
   for i, letter in @game.coming() {
     at = if i == 2 {
       @layout.queue(3.0).moved(0.0, -@motion.slide * (@layout.queue(3.0).y + 30.0))
@@ -107,6 +126,9 @@ fn Picture.draw_coming(self, pen: Pen, sway: F64) {
 }
 
 fn Picture.draw_tosses(self, pen: Pen) {
+  claim draw_tile.calls.size == @motion.tosses.size
+  claim before draw_tile(_, letter) { @motion.tosses.get(draw_tile.calls.size)?.letter == letter }
+
   for toss in @motion.tosses {
     progress = toss.progress()
     (size, angle) = match toss.target {
@@ -119,6 +141,9 @@ fn Picture.draw_tosses(self, pen: Pen) {
 }
 
 fn Picture.draw_robin_and_letter(self, pen: Pen) {
+  claim (draw_tile called) == (@game.letters_left() > 0)
+  claim before draw_tile(_, letter) { @game.letter() == letter }
+
   bob = 3.0 * (@clock * 3.0).sin()
   if @game.letter() is some(letter) {
     at = @layout.queue(@motion.slide).moved(@motion.letter_offset.x, @motion.letter_offset.y + bob)
