@@ -1,7 +1,7 @@
 // What's in motion. The game changes at once, and this catches up with it a frame at a time. It
 // learns of a move only by comparing, so no move has to wait for an animation.
 import ../chick { Letter }
-import ../game { Beak, Game }
+import ../game { Beak, Game, Serving }
 import ./geometry { Point, blend, smooth }
 import ./layout { Layout }
 
@@ -10,12 +10,21 @@ const falling_seconds = 0.85
 const flight_seconds = 1.8
 pub const digesting_seconds = 1.1
 
-// A letter on its way down, to a beak or to its place among the dropped letters.
-pub data Toss { letter: Letter, from: Point, target: Target, age: F64 = 0.0 }
+// A letter on its way down, to a beak or to its place among the dropped letters. `turn` is how
+// many letters were served before it.
+pub data Toss { letter: Letter, turn: Int, from: Point, target: Target, age: F64 = 0.0 }
 pub type Target = beak(Beak) | grass(Int)
 
 pub fn Toss.progress(self) -> F64 {
   @age / (if @target is :beak(_) { feeding_seconds } else { falling_seconds })
+}
+
+// A move can be taken back and another made between two frames, which leaves the count the same.
+fn Toss.belongs_to(self, game: Game) -> Bool {
+  match @target {
+    :beak(beak) => game.served.get(@turn) == Serving { letter: @letter, eater: beak }
+    :grass(index) => game.dropped().get(index) == @letter
+  }
 }
 
 pub fn Toss.position(self, layout: Layout) -> Point {
@@ -74,9 +83,14 @@ pub data Motion {
 
 // `held` is where the player has dragged the letter to, if they're dragging it.
 pub fn Motion.advance(edit self, game: Game, layout: Layout, held: Point?, seconds: F64) {
+  // A letter that's falling to a place in the grass is the one that was dropped there.
+  claim every toss in @tosses {
+    if toss.target is :grass(i) { game.dropped().get(i) == toss.letter }
+  }
+
   @notice_servings(game, layout)
   for edit toss in @tosses { toss.age += seconds }
-  @tosses.retain(toss => toss.progress() < 1.0)
+  @tosses.retain(toss => toss.progress() < 1.0 and toss.belongs_to(game))
   for beak in Beak.all {
     is_being_fed = @tosses.any(toss => toss.target == :beak(beak))
     @poses[Int(beak)].advance(game, beak, is_being_fed, seconds)
@@ -100,7 +114,7 @@ fn Motion.notice_servings(edit self, game: Game, layout: Layout) {
     }
 
     from = layout.queue(0.0).moved(@letter_offset.x, @letter_offset.y)
-    @tosses.push(Toss { letter: serving.letter, from, target })
+    @tosses.push(Toss { letter: serving.letter, turn: game.served.size - 1, from, target })
     @letter_offset = Point { x: 0.0, y: 0.0 }
     @slide = 1.0
   } else {

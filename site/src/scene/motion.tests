@@ -1,4 +1,5 @@
 import ../day { Day }
+import ../game { Move }
 
 const scene = Layout(800.0, 470.0)
 
@@ -38,5 +39,46 @@ test "a letter that's taken back in the air disappears" {
   game.play(:drop)
   motion.run(game, 5)
   motion.run(start, 1)
+  expect motion.tosses.is_empty()
+}
+
+test "a dropped letter that's taken back and fed between two frames doesn't go on to the grass" {
+  day = Day(1, :sunny)
+  var motion = Motion {}
+  motion.run(day.after([:drop]), 1)
+  motion.run(day.after([:feed(:pip)]), 1)
+  expect motion.tosses.is_empty()
+}
+
+test "a swallowed letter that's taken back and dropped between two frames doesn't go on to the beak" {
+  day = Day(1, :sunny)
+  var motion = Motion {}
+  motion.run(day.after([:feed(:pip)]), 1)
+  motion.run(day.after([:drop]), 1)
+  expect motion.tosses.is_empty()
+}
+
+type Step = drop | feed(Beak) | take_back | frame
+
+test "whatever happens between frames, only dropped letters fall, and they land within a second" (
+  steps: List<Step>,
+) {
+  day = Day(1, :sunny)
+  var game = day.start(), motion = Motion {}
+  for step in steps {
+    match step {
+      :drop => game = day.after(game.moves + [Move.drop])
+      :feed(beak) => game = day.after(game.moves + [Move.feed(beak)])
+      :take_back => game = day.after(game.moves[..max(game.moves.size - 1, 0)])
+      :frame => {
+        motion.run(game, 1)
+        for toss in motion.tosses {
+          if toss.target is :grass(i) { expect game.dropped().get(i) == toss.letter }
+        }
+      }
+    }
+  }
+
+  motion.run(game, 60)
   expect motion.tosses.is_empty()
 }
