@@ -44,6 +44,21 @@ test "two tabs take turns at one game, and no letter is served twice" {
   for tab in [first, second] { expect words(tab) == ["S", "T", "T", ""] }
 }
 
+test "a move doesn't wipe out the stars that another tab saved at the same moment" {
+  tab = open_game()
+  tab.store(
+    :local,
+    "journal",
+    `{"attempts":{"2027-02-28 sunny":{"best_stars":2}}}`,
+    is_heard: false,
+  )
+  play(tab, "1")
+  tab.reload()
+  expect words(tab) == ["S", "", "", ""]
+  tab.click(css(".nest"))
+  expect tab.texts(css(".day")).first_items(2) == ["Today begun", "Feb 28 ★★☆"]
+}
+
 test "the game goes on when nothing can be saved" {
   tab = open_game()
   tab.set_storage_full(true)
