@@ -59,6 +59,15 @@ test "a move doesn't wipe out the stars that another tab saved at the same momen
   expect tab.texts(css(".day")).first_items(2) == ["Today begun", "Feb 28 ★★☆"]
 }
 
+test "a move in a tab that's behind doesn't wipe out the other tab's moves" {
+  tab = resume("3")
+  newer = `{"attempts":{"2027-03-01 sunny":{"moves":"313132242311"}}}`
+  tab.store(:local, "journal", newer, is_heard: false)
+  play(tab, "d")
+  tab.reload()
+  expect words(tab) == ["TERN", "STO", "STOR", "A"] and tally(tab) == "79 left today, 0 dropped"
+}
+
 test "the game goes on when nothing can be saved" {
   tab = open_game()
   tab.set_storage_full(true)
