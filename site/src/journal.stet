@@ -47,22 +47,32 @@ pub fn Journal.new() -> Journal { Journal {} }
 
 pub fn Journal.attempt(self, nest: Nest) -> Attempt { @attempts.get(nest.key()) else Attempt {} }
 
-pub fn Journal.record(edit self, nest: Nest, game: Game, take_backs: Size) {
+// `seen` is the attempt that was on the screen when the player acted. If another tab has changed it
+// since, this returns false.
+pub fn Journal.record(edit self, nest: Nest, seen: Attempt, game: Game, take_backs: Size) -> Bool {
+  // A game that the player hasn't seen is never replaced.
+  claim result == ((old self).attempt(nest) == seen)
+  claim result or identical(self, old self)
+
   // Playing again never costs a star that was earned, at this nest or any other.
   claim every key, attempt in old @attempts {
     @attempts.get(key) is some(now) and now.best_stars >= attempt.best_stars
   }
 
   // This nest now has the game, and the better of its two scores. No other nest changes.
-  claim @attempt(nest).moves == write_moves(game.moves) and @attempt(nest).take_backs == take_backs
-  claim @attempt(nest).best_stars
-    == max((old self).attempt(nest).best_stars, stars(game, take_backs).size)
+  claim if result {
+    @attempt(nest).moves == write_moves(game.moves)
+      and @attempt(nest).take_backs == take_backs
+      and @attempt(nest).best_stars == max(seen.best_stars, stars(game, take_backs).size)
+  }
+
   claim every key: Text {
     key == nest.key() or @attempts.get(key) == (old @attempts).get(key)
   }
 
   best_stars = max(@attempt(nest).best_stars, stars(game, take_backs).size)
   @attempts[nest.key()] = Attempt { moves: write_moves(game.moves), take_backs, best_stars }
+  true
 }
 
 fn Journal.has_won_on(self, date: Date) -> Bool {

@@ -80,8 +80,8 @@ pub fn choose(nest: Nest) {
 }
 
 fn save(game: Game, take_backs: Size) {
-  played_nest = @nest
-  @saved.change(journal => journal.record(played_nest, game, take_backs))
+  (played_nest, seen) = (@nest, @attempt)
+  _ = @saved.change(journal => journal.record(played_nest, seen, game, take_backs))
   @notice = none
 }
 

@@ -68,6 +68,19 @@ test "a move in a tab that's behind doesn't wipe out the other tab's moves" {
   expect words(tab) == ["TERN", "STO", "STOR", "A"] and tally(tab) == "79 left today, 0 dropped"
 }
 
+test "whatever is done in a tab that's behind, it catches up, says so, and can then play on" {
+  tab = resume("3")
+  newer = `{"attempts":{"2027-03-01 sunny":{"moves":"313"}}}`
+  tab.store(:local, "journal", newer, is_heard: false)
+  button = each("Feed Dot", "Take back", "Start again")
+  tab.click(button)
+  if button == "Start again" { tab.click("Yes, start again") }
+  expect words(tab) == ["T", "", "ST", ""]
+  expect message(tab) == "This game has moved on in another tab. Here is where it stands."
+  play(tab, "1")
+  expect words(tab) == ["TE", "", "ST", ""]
+}
+
 test "the game goes on when nothing can be saved" {
   tab = open_game()
   tab.set_storage_full(true)
