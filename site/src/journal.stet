@@ -70,7 +70,8 @@ pub fn Journal.record(edit self, nest: Nest, seen: Attempt, game: Game, take_bac
     key == nest.key() or @attempts.get(key) == (old @attempts).get(key)
   }
 
-  best_stars = max(@attempt(nest).best_stars, stars(game, take_backs).size)
+  if @attempt(nest) != seen { return false }
+  best_stars = max(seen.best_stars, stars(game, take_backs).size)
   @attempts[nest.key()] = Attempt { moves: write_moves(game.moves), take_backs, best_stars }
   true
 }

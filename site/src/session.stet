@@ -79,10 +79,17 @@ pub fn choose(nest: Nest) {
   @last_choice.set(Choice { made_on: @today, nest })
 }
 
-fn save(game: Game, take_backs: Size) {
+// If this tab is behind another, it catches up instead, and this returns false.
+fn save(game: Game, take_backs: Size) -> Bool {
   (played_nest, seen) = (@nest, @attempt)
-  _ = @saved.change(journal => journal.record(played_nest, seen, game, take_backs))
-  @notice = none
+  is_saved = @saved.change(journal => journal.record(played_nest, seen, game, take_backs))
+  @notice = if is_saved {
+    none
+  } else {
+    "This game has moved on in another tab. Here is where it stands."
+  }
+
+  is_saved
 }
 
 pub fn make_move(move: Move) {
@@ -95,17 +102,17 @@ pub fn make_move(move: Move) {
     return
   }
 
-  save(next, @attempt.take_backs)
-  song.sing_last_move(next)
+  if save(next, @attempt.take_backs) { song.sing_last_move(next) }
 }
 
 pub fn take_back() {
   if not @can_take_back { return }
-  save(@day.after(@game.moves[..@game.moves.size - 1]), @attempt.take_backs + 1)
-  @notice = wording.with_warning("You took a move back.", @game)
+  if save(@day.after(@game.moves[..@game.moves.size - 1]), @attempt.take_backs + 1) {
+    @notice = wording.with_warning("You took a move back.", @game)
+  }
 }
 
-pub fn start_again() { save(@day.start(), 0) }
+pub fn start_again() { _ = save(@day.start(), 0) }
 
 pub action watch_plan() {
   restart if running
