@@ -49,6 +49,16 @@ test "starting again forgets the moves that were taken back" {
   expect earned(tab).size == 3
 }
 
+test "a won game is erased only if the player agrees" {
+  tab = resume(winning_moves)
+  tab.click("Start again")
+  tab.press("escape")
+  expect earned(tab).size == 3
+  tab.click("Start again")
+  tab.click("Yes, start again")
+  expect tally(tab) == "91 left today, 0 dropped"
+}
+
 test "a lost day says why, and can be taken back or tried again" {
   tab = resume("1" + "d".repeat(19))
   expect tab.texts(css(".outcome h2")) == ["Tuck got too hungry."]
