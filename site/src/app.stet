@@ -14,6 +14,9 @@ import ./song
 import ./stage { Stage }
 import ./word_list { WordList }
 
+// No game is erased unless the player has agreed.
+claim before session.start_again() { dialog.confirm returned true }
+
 type Popup = help | calendar | word_list(Text)
 
 var popup: Popup? = none
