@@ -6,12 +6,11 @@ import ./session
 import ./wording { capital }
 
 pub fn ask_to_start_again() {
-  is_sure = session.game.ending() == :fledged
-    or await dialog.confirm(
-      "Start this day again?",
-      detail: "The robin will bring the same letters.",
-      accept: "Yes, start again",
-    )
+  is_sure = await dialog.confirm(
+    "Start this day again?",
+    detail: "The robin will bring the same letters, and you'll keep any stars.",
+    accept: "Yes, start again",
+  )
   if is_sure { session.start_again() }
 }
 
