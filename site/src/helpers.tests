@@ -24,7 +24,7 @@ pub const moves_until_dusk = "dddddd4321ddddd32d4dd1dd3ed24d1qd3dd421dd3dd21dd3d
 // Opens a sunny game in which these moves have been made.
 pub fn resume(moves: Str) -> BrowserTab {
   tab = open_game()
-  tab.store(:local, "journal", `{"attempts":{"2027-03-01 sunny":{"moves":"` + moves + `"}}}`)
+  tab.store(:unsent, "journal", `{"attempts":{"2027-03-01 sunny":{"moves":"` + moves + `"}}}`)
   tab
 }
 

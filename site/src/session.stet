@@ -10,7 +10,12 @@ import ./wording
 
 fn current_date() -> Date { locale.local_date(Clock.now()) else time.date(Clock.now()) }
 
-live saved = storage.slot("journal", Journal(), on.outside_change: @notice = none)
+// The first version kept the journal here. It stands in until the next save, and is never written.
+live first_journal = storage.slot("journal", Journal())
+
+// No other area keeps the last minute's moves if the browser is killed.
+live saved =
+  storage.slot("journal", @first_journal.value, area: :unsent, on.outside_change: @notice = none)
 
 // A reload comes back to the nest that was chosen, but only on the day of that choice.
 data Choice { made_on: Date, nest: Nest }

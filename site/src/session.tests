@@ -1,4 +1,4 @@
-import test_tabs { css }
+import test_tabs { css, open_blank_tab }
 import ./helpers { message, open_game, play, resume, tally, words }
 
 with test_tabs
@@ -9,6 +9,23 @@ test "a game is still there after a reload" {
   tab.reload()
   expect words(tab) == ["SE", "T", "", ""] and tally(tab) == "87 left today, 1 dropped"
   expect message(tab) == "Pip has SE."
+}
+
+test "the first version's games and stars move to the area that outlasts a crash" {
+  tab = open_blank_tab()
+  tab.store(
+    :local,
+    "journal",
+    `{"attempts":{"2027-02-28 sunny":{"best_stars":2},"2027-03-01 sunny":{"moves":"31"}}}`,
+  )
+  tab.visit("/")
+  expect words(tab) == ["T", "", "S", ""]
+  play(tab, "3")
+  if each(false, true) { tab.store(:local, "journal", none) }
+  tab.reload()
+  expect words(tab) == ["T", "", "ST", ""]
+  tab.click(css(".nest"))
+  expect tab.texts(css(".day")).first_items(2) == ["Today begun", "Feb 28 ★★☆"]
 }
 
 test "taking back undoes a digestion, a meal or a drop, and stops at the start" {
@@ -47,7 +64,7 @@ test "two tabs take turns at one game, and no letter is served twice" {
 test "a move doesn't wipe out the stars that another tab saved at the same moment" {
   tab = open_game()
   tab.store(
-    :local,
+    :unsent,
     "journal",
     `{"attempts":{"2027-02-28 sunny":{"best_stars":2}}}`,
     is_heard: false,
@@ -62,7 +79,7 @@ test "a move doesn't wipe out the stars that another tab saved at the same momen
 test "a move in a tab that's behind doesn't wipe out the other tab's moves" {
   tab = resume("3")
   newer = `{"attempts":{"2027-03-01 sunny":{"moves":"313132242311"}}}`
-  tab.store(:local, "journal", newer, is_heard: false)
+  tab.store(:unsent, "journal", newer, is_heard: false)
   play(tab, "d")
   tab.reload()
   expect words(tab) == ["TERN", "STO", "STOR", "A"] and tally(tab) == "79 left today, 0 dropped"
@@ -71,7 +88,7 @@ test "a move in a tab that's behind doesn't wipe out the other tab's moves" {
 test "whatever is done in a tab that's behind, it catches up, says so, and can then play on" {
   tab = resume("3")
   newer = `{"attempts":{"2027-03-01 sunny":{"moves":"313"}}}`
-  tab.store(:local, "journal", newer, is_heard: false)
+  tab.store(:unsent, "journal", newer, is_heard: false)
   button = each("Feed Dot", "Take back", "Start again")
   tab.click(button)
   if button == "Start again" { tab.click("Yes, start again") }
@@ -93,7 +110,7 @@ test "a saved game is played only as far as the rules allow" {
   expect words(tab) == ["ST", "", "", ""]
   play(tab, "4")
   expect words(tab) == ["ST", "", "", "T"]
-  tab.store(:local, "journal", "not a journal")
+  tab.store(:unsent, "journal", "not a journal")
   tab.reload()
   expect tally(tab) == "91 left today, 0 dropped"
 }

@@ -52,7 +52,7 @@ pub fn Reader.new() -> Reader {
 // Puts a game of the first sunny nest on the page.
 pub fn Reader.show(self, game: Game) {
   moves = write_moves(game.moves)
-  @tab.store(:local, "journal", `{"attempts":{"2027-03-01 sunny":{"moves":"` + moves + `"}}}`)
+  @tab.store(:unsent, "journal", `{"attempts":{"2027-03-01 sunny":{"moves":"` + moves + `"}}}`)
   wait(1s)
 }
 
