@@ -87,6 +87,17 @@ class Crashes(unittest.TestCase):
         with self.open_and_then_kill() as browser:
             self.assertRegex(browser.evaluate(TALLY), "today5 dropped")
 
+    def test_the_picture_comes_back_after_the_graphics_crash(self):
+        gpu = ["--enable-gpu", "--use-angle=swiftshader", "--ignore-gpu-blocklist"]
+        with self.open_and_then_kill(*gpu, "--force-prefers-reduced-motion") as browser:
+            browser.evaluate("document.querySelector('canvas').oncontextlost = () => lost = true")
+            before = browser.call("Page.captureScreenshot", browser.tab)
+            browser.call("Browser.crashGpuProcess")
+            time.sleep(8)
+            self.assertTrue(browser.evaluate("window.lost"), "the crash didn't reach the canvas")
+            after = browser.call("Page.captureScreenshot", browser.tab)
+            self.assertTrue(after == before, "the picture has changed")
+
 
 if __name__ == "__main__":
     signal.signal(signal.SIGALRM, signal.default_int_handler)
