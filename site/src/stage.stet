@@ -20,6 +20,9 @@ var last_press: Press? = none
 var pointer = Point { x: 0.0, y: 0.0 }
 var zone = Zone.sky
 
+// When the browser's graphics restart, every canvas comes back blank, with its pen reset.
+var is_wiped = false
+
 // A press is about one letter, so it lapses if that's served in some other way, such as by a key.
 live press = if @last_press?.served_count == session.game.served.size { @last_press } else { none }
 
@@ -60,9 +63,11 @@ fn animate(canvas: HTMLCanvasElement) {
   var pen = fit(canvas, layers.layout, layers.density)
   var motion = Motion {}
   var last_time: F64? = none
+  canvas.on_contextrestored(_ => @is_wiped = true)
   loop {
     time = (await Window.next_frame()) / 1000.0
-    if measure(canvas) != layers.layout or density() != layers.density {
+    if @is_wiped or measure(canvas) != layers.layout or density() != layers.density {
+      @is_wiped = false
       layers = Layers(measure(canvas), density())
       pen = fit(canvas, layers.layout, layers.density)
     }
