@@ -135,6 +135,19 @@ test "a letter that's played by a key during a drag isn't followed by the next o
   expect words(tab) == ["S", "", "", ""]
 }
 
+test "a drag that began at one nest doesn't drop another nest's letter" {
+  tab = open_game()
+  scene = layout_of(tab)
+  point_at(tab, scene.queue(0.0))
+  tab.pointer_down()
+  tab.press_in(css(".nest"), "enter")
+  tab.press_in("Feb 28, 0 stars", "enter")
+  point_at(tab, scene.litter(0).moved(0.0, 100.0))
+  tab.pointer_up()
+  drag(tab, scene.litter(0), scene.litter(0))
+  expect tally(tab).ends_with(", 0 dropped")
+}
+
 test "an interrupted touch feeds nobody, and nor does a second finger" {
   tab = open_game()
   scene = layout_of(tab)
