@@ -148,6 +148,21 @@ test "a drag that began at one nest doesn't drop another nest's letter" {
   expect tally(tab).ends_with(", 0 dropped")
 }
 
+test "a drag that's let go behind any dialog is over, and makes no move then or later" {
+  set_time_limit(120s)
+  tab = resume("1")
+  scene = layout_of(tab)
+  point_at(tab, scene.queue(0.0))
+  tab.pointer_down()
+  point_at(tab, each(scene.litter(0), scene.seat(:dot)))
+  tab.press_in(each("How to play", "Start again", "Words for Pip", css(".nest")), "enter")
+  tab.pointer_up()
+  tab.press("escape")
+  expect tab.count(css(".dragging")) == 0
+  drag(tab, scene.litter(0), scene.litter(0))
+  expect tally(tab) == "90 left today, 0 dropped"
+}
+
 test "an interrupted touch feeds nobody, and nor does a second finger" {
   tab = open_game()
   scene = layout_of(tab)
