@@ -23,7 +23,7 @@ var zone = Zone.sky
 // When the browser's graphics restart, every canvas comes back blank, with its pen reset.
 var is_wiped = false
 
-// A press is about one letter, so it lapses if that's served in some other way, such as by a key.
+// A press is about one letter, so it lapses if that's served elsewhere, such as in another tab.
 live press = if @last_press?.served_count == session.game.served.size { @last_press } else { none }
 
 live is_dragging =
@@ -50,6 +50,11 @@ fn end_press(event: PointerEvent) {
   start = @press?.start else :sky
   @last_press = none
   if move_for(start, @zone) is some(move) { session.make_move(move) }
+}
+
+// A key may open a dialog or change the nest, and the press mustn't go on behind that.
+task cancel_press_on_key {
+  document.on_keydown(event => if not event.repeat { @last_press = none })
 }
 
 fn measure(canvas: HTMLCanvasElement) -> Layout {

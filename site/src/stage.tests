@@ -124,13 +124,14 @@ test "a press that slips off, or ends in the sky, or is on the grass, does nothi
   expect tally(tab) == "91 left today, 0 dropped"
 }
 
-test "a letter that's played by a key during a drag isn't followed by the next one" {
+test "a letter that's played by a key or another tab during a drag isn't followed by the next one" {
   tab = open_game()
   scene = layout_of(tab)
   point_at(tab, scene.queue(0.0))
   tab.pointer_down()
   point_at(tab, scene.seat(:dot))
-  tab.press("1")
+  player = if each(true, false) { tab } else { open_game() }
+  player.press("1")
   tab.pointer_up()
   expect words(tab) == ["S", "", "", ""]
 }
