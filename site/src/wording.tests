@@ -1,0 +1,23 @@
+import ./notation { read_moves }
+
+fn played(letters: Str, moves: Str) -> Game {
+  var game = Game(:sunny, letters.bytes.filter_map(byte => Letter.of(byte)))
+  for move in read_moves(moves) { game.play(move) }
+  game
+}
+
+test "a starving chick whose word would fledge it is told to digest, and not to eat" {
+  game = played("almond" + "a".repeat(30), "111111" + "d".repeat(10) + "234" + "d".repeat(6))
+  expect not game.allows(:feed(:pip)) and game.strength(:pip) == 1
+  expect report(game) == "A fell to the grass. Digest ALMOND before Pip gets too hungry!"
+}
+
+test "a warning doesn't count on letters that won't come" {
+  expect report(played("a".repeat(18), "d".repeat(16)))
+    == "A fell to the grass. Pip needs one of the next 2 letters!"
+}
+
+test "digesting isn't said to make room in a chick that would fly off" {
+  expect refusal_report(played("almonda", "111111"), :begins_no_word(:pip))
+    == "No listed word begins with ALMONDA. Digest ALMOND to fledge Pip."
+}
