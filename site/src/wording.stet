@@ -76,13 +76,37 @@ pub fn is_in_danger(game: Game, beak: Beak) -> Bool {
   not game.has_fledged(beak) and game.strength(beak) <= low_strength
 }
 
+type Need = digestion | letter(within: Int)
+
+// What a chick in the nest needs next, while the day goes on.
+fn need(game: Game, beak: Beak) -> Need {
+  spec chick = game.chick(beak)
+  spec can_fledge = game.allows(:digest(beak))
+    and chick.growth() + chick.letters.size - 2 >= game.weather.feathers_to_fledge
+
+  // A chick asks for a letter only if it can't fledge without one. Its deadline is a letter that
+  // will really come, and is its last chance.
+  claim if game.ending() is none and not game.has_fledged(beak) {
+    match result {
+      :digestion => can_fledge
+      :letter(within) => not can_fledge
+        and 1 <= within <= game.letters_left()
+        and chick.hunger + within <= game.weather.patience
+        and (within == game.letters_left() or chick.hunger + within == game.weather.patience)
+    }
+  }
+
+  :letter(game.strength(beak))
+}
+
 fn warning(game: Game) -> Text? {
   weakest =
     try Beak.all.filter(beak => is_in_danger(game, beak)).min_by(beak => game.strength(beak))
-  if game.strength(weakest) == 1 {
-    "{weakest.label} needs this very letter!"
-  } else {
-    "{weakest.label} needs one of the next {game.strength(weakest)} letters!"
+  match need(game, weakest) {
+    :digestion =>
+      "Digest {game.chick(weakest).letters.upper_ascii()} before {weakest.label} gets too hungry!"
+    :letter(1) => "{weakest.label} needs this very letter!"
+    :letter(within) => "{weakest.label} needs one of the next {within} letters!"
   }
 }
 
@@ -103,7 +127,9 @@ pub fn refusal_report(game: Game, refusal: Refusal) -> Text {
       chick = game.chick(beak)
       letters =
         chick.letters_with(game.letter() else panic("a chick refused no letter")).upper_ascii()
-      advice = if chick.has_word() {
+      advice = if need(game, beak) == :digestion {
+        " Digest {chick.letters.upper_ascii()} to fledge {beak.label}."
+      } else if chick.has_word() {
         " Digest {chick.letters.upper_ascii()} to make room."
       } else {
         ""
