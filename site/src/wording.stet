@@ -96,7 +96,11 @@ fn need(game: Game, beak: Beak) -> Need {
     }
   }
 
-  :letter(game.strength(beak))
+  if game.is_grown(beak) {
+    :digestion
+  } else {
+    :letter(min(game.strength(beak), game.letters_left()))
+  }
 }
 
 fn warning(game: Game) -> Text? {
