@@ -4,6 +4,11 @@ test "the list has headwords and their regular forms" {
   }
 }
 
+test "the list has everyday words, and a word that's of two kinds has the endings of both" {
+  everyday = "longer fastest closer nearest minded hedging staked birthday princess tomorrow"
+  expect everyday.words().list().filter(word => not listed.has(word)) == []
+}
+
 test "the list leaves out misspellings, and words that are too short or too long" {
   for word in ["", "at", "wor", "berrys", "hopeing", "sitted", "gooses", "hungriest"] {
     expect not listed.has(word)
