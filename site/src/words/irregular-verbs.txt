@@ -2,8 +2,8 @@ arise awake bear beat become behold bend bet bid bind bite bleed blow break bree
 buy cast catch choose cling come cost creep cut deal dig draw drink drive dwell eat fall feed feel
 fight find flee fling fly forgive freeze get give grind grow hang hear hide hit hold hurt keep
 kneel know lay lead leave lend let lie lose make mean meet mistake pay put read rebuild remake rend
-repay retell rewind rewrite rid ride ring rise run say see seek sell send set shake shine shoot
-shrink shut sing sink sit slay sleep slide sling slink slit smite speak speed spend spin spit split
-spread spring stand steal stick sting stink stride strike string strive swear sweep swim swing take
-teach tear tell think throw thrust tread unbend unwind uphold wake wear weave weep wet win wind
-wring write
+repay retell rewind rewrite rid ride ring rise run say see seek sell send set shake shed shine
+shoot shrink shut sing sink sit slay sleep slide sling slink slit smite speak speed spend spin spit
+split spread spring stand steal stick sting stink stride strike string strive swear sweep swim
+swing take teach tear tell think throw thrust tread unbend unwind uphold wake wear weave weep wet
+win wind wring write
