@@ -104,6 +104,16 @@ spec fn is_in_time(bites: [Bite], courses: [Course], weather: Weather) -> Bool {
 }
 
 fn is_winning(weather: Weather, supply: [Letter], moves: [Move]) -> Bool {
+  // Day's claim rests on this function, so a yes has to mean four grown chicks.
+  claim if result {
+    any end: Game {
+      end.weather == weather
+        and end.all_letters() == supply
+        and end.moves == moves
+        and every beak: Beak { end.chick(beak).growth() >= weather.feathers_to_fledge }
+    }
+  }
+
   claim never panics
 
   var game = Game(weather, supply)

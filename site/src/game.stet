@@ -163,6 +163,17 @@ pub fn Game.refusal(self, move: Move) -> Refusal? {
       :drop => @letters_left() > 0
     })
 
+  // The reason that the player is given is true.
+  claim match result {
+    none => true
+    some(:day_is_over) => @ending() is not none
+    some(:no_letter) => @letters_left() == 0 and move is not :digest(_)
+    some(:has_flown(beak)) => (move == :feed(beak) or move == :digest(beak)) and @has_fledged(beak)
+    some(:begins_no_word(beak)) =>
+      move == :feed(beak) and @letter() is some(letter) and not @chick(beak).accepts(letter)
+    some(:not_a_word(beak)) => move == :digest(beak) and not @chick(beak).has_word()
+  }
+
   if @ending() is not none { return :day_is_over }
   match move {
     :feed(beak) | :digest(beak) if @has_fledged(beak) => :has_flown(beak)

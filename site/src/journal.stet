@@ -10,7 +10,11 @@ import ./weather { Weather }
 pub data Nest { date: Date, weather: Weather }
 pub Nest is Json
 
-pub fn Nest.day(self) -> Day { Day(@date.day_number(), @weather) }
+pub fn Nest.day(self) -> Day {
+  claim result.weather == @weather
+
+  Day(@date.day_number(), @weather)
+}
 
 fn Nest.key(self) -> Text { "{@date} {@weather.name}" }
 
@@ -38,7 +42,13 @@ pub fn stars(game: Game, take_backs: Int) -> List<Star> {
 pub data Attempt { moves: Text = "", take_backs: Size = 0, best_stars: StarCount = 0 }
 Attempt is Json
 
-pub fn Attempt.game(self, day: Day) -> Game { day.after(read_moves(@moves)) }
+pub fn Attempt.game(self, day: Day) -> Game {
+  spec saved = read_moves(@moves)
+  claim saved.starts_with(result.moves)
+  claim if saved.get(result.moves.size) is some(next) { not result.allows(next) }
+
+  day.after(read_moves(@moves))
+}
 
 pub type Journal { attempts: Map<Text, Attempt> = Map() }
 pub Journal is Json

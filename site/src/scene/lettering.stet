@@ -39,6 +39,9 @@ pub data Bubble { letters: Str, offered: Letter?, is_word: Bool }
 
 pub fn Bubble.draw(self, pen: Pen, room: F64) {
   claim @letters == "" or any write(_, text) returned _ { text == @letters.upper_ascii() }
+  claim if @offered is some(letter) {
+    any write(_, text) returned _ { text.bytes == [u8(letter) - 32] }
+  }
 
   (held, offered) = (@letters.upper_ascii(), @offered.map(capital) else "")
   if held == "" and offered == "" { return }
