@@ -1,4 +1,4 @@
-import test_tabs { css, open_blank_tab }
+import test_tabs { BrowserTab, TabStorageArea, css, open_blank_tab, role }
 import ./helpers { message, open_game, play, resume, tally, words }
 
 with test_tabs
@@ -113,4 +113,73 @@ test "a saved game is played only as far as the rules allow" {
   tab.store(:unsent, "journal", "not a journal")
   tab.reload()
   expect tally(tab) == "91 left today, 0 dropped"
+}
+
+const damage_notice = "A saved game couldn't be read."
+
+const damaged_journal = `{"attempts":{"2027-02-28 sunny":{"best_stars":3},`
+  + `"2027-02-20 stormy":{"moves":"d","take_backs":-1},`
+  + `"2027-02-27 sunny":{"best_stars":2},"2027-03-01 sunny":{"moves":"3131"}}}`
+
+fn open_with(area: TabStorageArea, journal: Str?) -> BrowserTab {
+  tab = open_game()
+  tab.store(area, "journal", journal)
+  tab.reload()
+  tab
+}
+
+test "a damaged entry costs no other nest its game or stars, in a first-version journal too" {
+  tab = open_with(each(TabStorageArea.unsent, TabStorageArea.local), damaged_journal)
+  expect words(tab) == ["TE", "", "ST", ""] and tally(tab) == "87 left today, 0 dropped"
+  expect message(tab) == "{damage_notice} Pip has TE."
+  play(tab, "3")
+  expect message(tab) == "Moss has STO."
+  tab.reload()
+  expect words(tab) == ["TE", "", "STO", ""] and message(tab) == "Moss has STO."
+  tab.click(css(".nest"))
+  expect tab.texts(css(".day")).first_items(3) == ["Today begun", "Feb 28 ★★★", "Feb 27 ★★☆"]
+  expect tab.texts(css(".streak")) == ["Streak: 2 days"]
+  tab.click(role(:tab, "Stormy"))
+  expect tab.texts(css(".day")).has("Feb 20 ☆☆☆")
+}
+
+test "a journal in which nothing can be read gives a new game, and the page says so" {
+  tab = open_with(each(TabStorageArea.unsent, TabStorageArea.local), "not a journal")
+  expect tally(tab) == "91 left today, 0 dropped" and message(tab).starts_with(damage_notice)
+  play(tab, "1")
+  expect message(tab) == "Pip has S."
+}
+
+test "the notice of damage lasts until a move is made, even one that can't be saved" {
+  tab = open_with(:unsent, damaged_journal)
+  play(tab, "e")
+  expect message(tab) == "{damage_notice} ST isn't a listed word yet."
+  tab.reload()
+  tab.click(css(".nest"))
+  tab.click("Feb 26, 0 stars")
+  expect message(tab).starts_with(damage_notice)
+  tab.set_storage_full(true)
+  play(tab, "d")
+  expect not message(tab).contains(damage_notice)
+}
+
+test "an empty or missing journal isn't said to be damaged" {
+  tab = open_game()
+  for area in [TabStorageArea.local, TabStorageArea.unsent] {
+    for journal in [some(""), some("\{}"), some(`{"attempts":{}}`), none] {
+      tab.store(area, "journal", journal)
+      expect message(tab).starts_with("Tap a chick")
+    }
+  }
+}
+
+test "the first version's journal stands in for one that's empty or can't be read at all" {
+  tab = open_with(:local, `{"attempts":{"2027-03-01 sunny":{"moves":"31"}}}`)
+  tab.store(:unsent, "journal", "")
+  expect message(tab) == "Pip has T."
+  tab.store(:unsent, "journal", "not a journal")
+  expect message(tab) == "{damage_notice} Pip has T."
+  play(tab, "3")
+  tab.reload()
+  expect words(tab) == ["T", "", "ST", ""] and message(tab) == "Moss has ST."
 }
