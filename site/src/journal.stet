@@ -55,6 +55,8 @@ pub Journal is Json
 
 pub fn Journal.new() -> Journal { Journal {} }
 
+pub fn Journal.read(text: Str) -> Journal { json.try_decode<Journal>(text) else Journal() }
+
 pub fn Journal.attempt(self, nest: Nest) -> Attempt { @attempts.get(nest.key()) else Attempt {} }
 
 // `seen` is the attempt that was on the screen when the player acted. If another tab has changed it
