@@ -18,6 +18,11 @@ pub fn Nest.day(self) -> Day {
 
 fn Nest.key(self) -> Text { "{@date} {@weather.name}" }
 
+fn is_key(text: Str) -> Bool {
+  (date, some(weather)) = text.cut(' ') else return false
+  Date.parse(date) is not none and Weather.from_name(weather) is not none
+}
+
 pub const thrifty_drops = 8
 
 pub type Star = fledged | thrifty | unaided
@@ -50,12 +55,60 @@ pub fn Attempt.game(self, day: Day) -> Game {
   day.after(read_moves(@moves))
 }
 
-pub type Journal { attempts: Map<Text, Attempt> = Map() }
-pub Journal is Json
+pub type Journal {
+  attempts: Map<Text, Attempt> = Map(),
+  // Whether some of the saved text couldn't be read. Recording a game replaces that text.
+  pub readonly is_damaged: Bool = false,
+}
+
+pub Journal is Json { skip is_damaged }
 
 pub fn Journal.new() -> Journal { Journal {} }
 
-pub fn Journal.read(text: Str) -> Journal { json.try_decode<Journal>(text) else Journal() }
+// Keeps every entry that can be read, whatever has happened to the rest of the text.
+pub fn Journal.read(text: Str) -> Journal {
+  whole = json.try_decode<Journal>(text)
+
+  // If the name "attempts" is damaged, the text decodes, but to an empty journal.
+  if whole is some(journal) and not journal.attempts.is_empty() { return journal }
+  attempts = readable_entries(text)
+  is_empty = attempts.is_empty() and (whole is not none or text.is_blank())
+  Journal { attempts, is_damaged: not is_empty }
+}
+
+// A damaged text may not be JSON at all, so this finds each entry by its key.
+fn readable_entries(text: Str) -> Map<Text, Attempt> {
+  var attempts = Map<Text, Attempt>(), end = 0
+  for piece in text.split('"') {
+    end += piece.size + 1
+    if is_key(piece) and end < text.size and attempt_after_key(text[end..]) is some(attempt) {
+      attempts[piece] = attempt
+    }
+  }
+
+  attempts
+}
+
+// Reads the attempt in a text such as `:{"moves":"31"},…`.
+fn attempt_after_key(text: Str) -> Attempt? {
+  value = (try text.trim().strip_prefix(":")).trim()
+  var depth = 0
+  for at, byte in value.bytes {
+    if byte == '{' { depth += 1 }
+    if byte == '}' { depth -= 1 }
+    if depth <= 0 { return json.try_decode<Attempt>(value.first_bytes(at + 1)) }
+  }
+
+  none
+}
+
+// An older journal stands in for one that has no entries.
+pub fn Journal.or_older(self, older: Journal) -> Journal {
+  claim result.attempts == if @attempts.is_empty() { older.attempts } else { @attempts }
+
+  if not @attempts.is_empty() { return self }
+  Journal { ..older, is_damaged: @is_damaged or older.is_damaged }
+}
 
 pub fn Journal.attempt(self, nest: Nest) -> Attempt { @attempts.get(nest.key()) else Attempt {} }
 
@@ -64,7 +117,7 @@ pub fn Journal.attempt(self, nest: Nest) -> Attempt { @attempts.get(nest.key()) 
 pub fn Journal.record(edit self, nest: Nest, seen: Attempt, game: Game, take_backs: Size) -> Bool {
   // A game that the player hasn't seen is never replaced.
   claim result == ((old self).attempt(nest) == seen)
-  claim result or identical(self, old self)
+  claim if result { not @is_damaged } else { identical(self, old self) }
 
   // Playing again never costs a star that was earned, at this nest or any other.
   claim every key, attempt in old @attempts {
@@ -85,6 +138,7 @@ pub fn Journal.record(edit self, nest: Nest, seen: Attempt, game: Game, take_bac
   if @attempt(nest) != seen { return false }
   best_stars = max(seen.best_stars, stars(game, take_backs).size)
   @attempts[nest.key()] = Attempt { moves: write_moves(game.moves), take_backs, best_stars }
+  @is_damaged = false
   true
 }
 

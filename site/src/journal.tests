@@ -97,3 +97,12 @@ test "a sound journal reads back as it was" (entries: List<Entry>) {
   journal = journal_of(entries)
   expect Journal.read(json.encode(journal)) == journal
 }
+
+test "each kind of bad entry is left out, and marks the journal as damaged" {
+  bad = each(`{"take_backs":-1}`, `{"best_stars":4}`, `{"moves":{}}`, `{"moves":"1`, "null", "é")
+  sound = `{"moves":"31","unknown":{"to":"this version"},"best_stars":2}`
+  journal =
+    Journal.read("\{\"attempts\":\{\"2027-02-20 stormy\":{bad}, \"2027-03-01 sunny\" : {sound}}}")
+  expect journal.is_damaged and journal.attempts.size == 1
+  expect journal.attempt(monday) == Attempt { moves: "31", best_stars: 2 }
+}

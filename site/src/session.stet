@@ -10,12 +10,21 @@ import ./wording
 
 fn current_date() -> Date { locale.local_date(Clock.now()) else time.date(Clock.now()) }
 
+fn read_journal(text: Str) -> Journal? { Journal.read(text) }
+
 // The first version kept the journal here. It stands in until the next save, and is never written.
-live first_journal = storage.slot("journal", Journal())
+live first_journal = storage.slot("journal", Journal(), from_text: read_journal)
 
 // No other area keeps the last minute's moves if the browser is killed.
-live saved =
-  storage.slot("journal", @first_journal.value, area: :unsent, on.outside_change: @notice = none)
+live saved = storage.slot(
+  "journal",
+  Journal(),
+  from_text: read_journal,
+  area: :unsent,
+  on.outside_change: @notice = none,
+)
+
+live journal = @saved.value.or_older(@first_journal.value)
 
 // A reload comes back to the nest that was chosen, but only on the day of that choice.
 data Choice { made_on: Date, nest: Nest }
@@ -38,7 +47,7 @@ task keep_the_date {
   }
 }
 
-pub live streak = @saved.value.streak(@today)
+pub live streak = @journal.streak(@today)
 pub live day = @nest.day()
 pub live attempt = attempt_at(@nest)
 
@@ -58,10 +67,16 @@ pub live can_take_back =
 // Something to say in place of the report on the last move.
 var notice: Text? = none
 
-pub live message = if @is_watching {
+live report = if @is_watching {
   wording.plan_report(@game)
 } else {
   @notice else wording.report(@game)
+}
+
+pub live message = if @journal.is_damaged {
+  "A saved game couldn't be read. {@report}"
+} else {
+  @report
 }
 
 // The chick that has just refused a move.
@@ -75,7 +90,7 @@ action shake_head(beak: Beak) {
   @refusing = none
 }
 
-pub fn attempt_at(nest: Nest) -> Attempt { @saved.value.attempt(nest) }
+pub fn attempt_at(nest: Nest) -> Attempt { @journal.attempt(nest) }
 
 pub fn choose(nest: Nest) {
   stop_watching()
@@ -86,8 +101,12 @@ pub fn choose(nest: Nest) {
 
 // If this tab is behind another, it catches up instead, and this returns false.
 fn save(game: Game, take_backs: Size) -> Bool {
-  (played_nest, seen) = (@nest, @attempt)
-  is_saved = @saved.change(journal => journal.record(played_nest, seen, game, take_backs))
+  (played_nest, seen, older) = (@nest, @attempt, @first_journal.value)
+  is_saved = @saved.change(newest => {
+    newest = newest.or_older(older)
+    newest.record(played_nest, seen, game, take_backs)
+  })
+
   @notice = if is_saved {
     none
   } else {
