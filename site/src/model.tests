@@ -59,7 +59,8 @@ fn press(edit history: List<Model>, key: u8) {
 }
 
 fn expect_to_show(tab: BrowserTab, model: Model) {
-  expect tally(tab) == "{supply.size - model.served} left today, {model.dropped} dropped"
+  unserved = if model.is_won() { "to spare" } else { "left today" }
+  expect tally(tab) == "{supply.size - model.served} {unserved}, {model.dropped} dropped"
   expect (tab.count(css(".outcome")) == 1) == model.is_over()
   if model.is_over() { return }
   in_nest = model.chicks.filter(chick => chick.feathers < 4)

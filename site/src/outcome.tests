@@ -20,7 +20,27 @@ test "three fledglings aren't enough, and the fourth wins the day" {
   expect tab.texts(css(".message"))
     == ["Digested: tern, river, stoat, bark, stork, almond, air, crab, heron."]
   play(tab, "d1z")
-  expect tally(tab) == "50 left today, 0 dropped" and earned(tab).size == 3
+  expect tally(tab) == "50 to spare, 0 dropped" and earned(tab).size == 3
+}
+
+test "after a win the robin has nothing, and the leftovers aren't counted as drops" {
+  tab = resume(winning_moves[..winning_moves.size - 1])
+  expect tab.name_of(css("canvas")) == "The robin holds R. Next come N O O."
+  expect tab.texts(css(".drop")) == ["Drop R d"] and tally(tab) == "50 left today, 0 dropped"
+  play(tab, "r")
+  expect tab.name_of(css("canvas")) == "The robin has no letters left."
+  expect tab.texts(css(".drop")) == ["Drop d"] and tally(tab) == "50 to spare, 0 dropped"
+  expect earned(tab).size == 3
+  tab.click("Copy result")
+  squares = (tab.copied() else "").lines()[1..].join("")
+  expect squares.char_count() == 41 and not squares.contains("⬛")
+}
+
+test "on a lost day the letters stay with the robin" {
+  tab = resume("313132242311" + "d".repeat(16))
+  expect tab.texts(css(".outcome h2")) == ["Dot got too hungry."]
+  expect tab.name_of(css("canvas")) == "The robin holds O. Next come N D H."
+  expect tally(tab) == "63 left today, 16 dropped"
 }
 
 test "taking a move back costs a star, even after a reload" {
@@ -90,7 +110,8 @@ test "the robin's plan fledges the brood, and leaves the player's game and stars
   wait(40s)
   tab.show()
   expect tab.texts(css(".flown")).last() == "Fledged! air, crab, heron"
-  expect tab.count(css(".outcome")) == 0
+  expect tab.count(css(".outcome")) == 0 and tally(tab) == "50 to spare, 0 dropped"
+  expect tab.name_of(css("canvas")) == "The robin has no letters left."
   tab.click("Back to my game")
   expect tab.texts(css(".outcome h2")) == ["Pip got too hungry."]
   expect tally(tab) == "71 left today, 20 dropped"
