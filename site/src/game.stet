@@ -74,6 +74,9 @@ pub fn Game.letter(self) -> Letter? {
   claim (result is none) == (@letters_left() == 0)
   claim if result is some(letter) { letter == @supply[@served.size] }
 
+  // No letter is both with the robin and in the grass.
+  claim if result is not none { @in_grass() == @dropped() }
+
   @supply.get(@served.size)
 }
 
@@ -91,12 +94,25 @@ pub fn Game.in_sight(self) -> List<Letter> {
   if @letter() is some(letter) { [letter] + @coming() } else { [] }
 }
 
-// The letters in the grass, in the order that they fell.
+// The player's own drops, in the order that they fell.
 pub fn Game.dropped(self) -> List<Letter> {
   claim result.map(letter => u8(letter)) == served_to(@served, none)
   claim result.size + Beak.all.sum(beak => @chick(beak).swallowed().size) == @served.size
 
   @served.filter(serving => serving.eater is none).map(serving => serving.letter)
+}
+
+// The letters in the grass, in the order that they lie.
+pub fn Game.in_grass(self) -> List<Letter> {
+  // On a won day, every letter has been swallowed once or is here, after the player's own drops.
+  claim if @ending() == :fledged {
+    result.size + Beak.all.sum(beak => @chick(beak).swallowed().size) == @supply.size
+      and result == @dropped() + @supply[@served.size..]
+  } else {
+    result == @dropped()
+  }
+
+  @dropped()
 }
 
 pub fn Game.has_fledged(self, beak: Beak) -> Bool {

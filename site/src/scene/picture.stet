@@ -84,16 +84,16 @@ fn Picture.bird(self, beak: Beak) -> Bird {
 fn litter_angle(index: Int) -> F64 { 0.5 * scatter(index, 50) - 0.25 }
 
 fn Picture.draw_litter(self, pen: Pen) {
-  // Each dropped letter is drawn in its own place, unless it's still on its way there.
-  claim draw_tile.calls.size <= @game.dropped().size
-  claim every i, letter in @game.dropped() {
+  // Each letter in the grass is drawn in its own place, unless it's still on its way there.
+  claim draw_tile.calls.size <= @game.in_grass().size
+  claim every i, letter in @game.in_grass() {
     @motion.tosses.any(toss => toss.target == :grass(i))
       or any draw_tile(_, drawn, at, size) returned _ {
         drawn == letter and identical(at, @layout.litter(i)) and identical(size, litter_size)
       }
   }
 
-  for i, letter in @game.dropped() {
+  for i, letter in @game.in_grass() {
     is_falling = @motion.tosses.any(toss => toss.target == :grass(i))
     if not is_falling {
       draw_tile(pen, letter, @layout.litter(i), litter_size, angle: litter_angle(i))
