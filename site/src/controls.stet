@@ -19,7 +19,9 @@ pub view Controls() {
 
   <div class="controls">
     <p class="tally">
-      <span><b>{game.letters_left()}</b>" left today"</span>
+      <span>
+        <b>{game.letters_left()}</b>{if game.is_won() { " to spare" } else { " left today" }}
+      </span>
       <span><b>{game.dropped().size}</b>" dropped"</span>
     </p>
     if session.is_watching {

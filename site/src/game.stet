@@ -63,6 +63,7 @@ pub fn Game.chick(self, beak: Beak) -> read Chick {
 
 pub spec fn Game.all_letters(self) -> [Letter] { @supply }
 
+// The letters that haven't been served. After a win, they're the ones to spare.
 pub fn Game.letters_left(self) -> Int {
   claim result + @served.size == @supply.size
 
@@ -71,25 +72,30 @@ pub fn Game.letters_left(self) -> Int {
 
 // The letter that the robin is holding.
 pub fn Game.letter(self) -> Letter? {
-  claim (result is none) == (@letters_left() == 0)
+  claim (result is none) == (@letters_left() == 0 or @is_won())
   claim if result is some(letter) { letter == @supply[@served.size] }
 
   // No letter is both with the robin and in the grass.
   claim if result is not none { @in_grass() == @dropped() }
 
-  @supply.get(@served.size)
+  if @is_won() { none } else { @supply.get(@served.size) }
 }
 
 // The letters after the one that the robin is holding, as far as the player may see.
 pub fn Game.coming(self) -> List<Letter> {
-  claim result.size == min(3, max(@letters_left() - 1, 0))
+  claim result.size == if @is_won() { 0 } else { min(3, max(@letters_left() - 1, 0)) }
   claim every i, letter in result { letter == @supply[@served.size + 1 + i] }
 
-  @supply[min(@served.size + 1, @supply.size)..].first_items(letters_coming).list()
+  if @letter() is none { return [] }
+  @supply[@served.size + 1..].first_items(letters_coming).list()
 }
 
 pub fn Game.in_sight(self) -> List<Letter> {
-  claim result == @supply[@served.size..min(@served.size + 4, @supply.size)]
+  claim if @is_won() {
+    result.is_empty()
+  } else {
+    result == @supply[@served.size..min(@served.size + 4, @supply.size)]
+  }
 
   if @letter() is some(letter) { [letter] + @coming() } else { [] }
 }
@@ -102,6 +108,12 @@ pub fn Game.dropped(self) -> List<Letter> {
   @served.filter(serving => serving.eater is none).map(serving => serving.letter)
 }
 
+// The letters that the robin lets fall on a win. It keeps those of a lost day, which a take-back
+// can reopen.
+pub fn Game.leftovers(self) -> List<Letter> {
+  if @is_won() { @supply[@served.size..].list() } else { [] }
+}
+
 // The letters in the grass, in the order that they lie.
 pub fn Game.in_grass(self) -> List<Letter> {
   // On a won day, every letter has been swallowed once or is here, after the player's own drops.
@@ -112,13 +124,19 @@ pub fn Game.in_grass(self) -> List<Letter> {
     result == @dropped()
   }
 
-  @dropped()
+  @dropped() + @leftovers()
 }
 
 pub fn Game.has_fledged(self, beak: Beak) -> Bool {
   claim result == (@chick(beak).growth() >= @weather.feathers_to_fledge)
 
   @chick(beak).feathers() >= @weather.feathers_to_fledge
+}
+
+pub fn Game.is_won(self) -> Bool {
+  claim result == every beak: Beak { @chick(beak).growth() >= @weather.feathers_to_fledge }
+
+  Beak.all.all(beak => @has_fledged(beak))
 }
 
 // Whether the chick has fledged, or would by digesting the word that it holds.
@@ -155,9 +173,9 @@ pub fn Game.ending(self) -> Ending? {
     every beak: Beak { @chick(beak).hunger < @weather.patience }
   }
 
-  if Beak.all.all(beak => @has_fledged(beak)) { return :fledged }
+  if @is_won() { return :fledged }
   if Beak.all.first_where(beak => @strength(beak) <= 0) is some(beak) { return :too_hungry(beak) }
-  if @letter() is none and not Beak.all.all(beak => @is_grown(beak)) { return :nightfall }
+  if @letters_left() == 0 and not Beak.all.all(beak => @is_grown(beak)) { return :nightfall }
   none
 }
 
@@ -219,7 +237,7 @@ pub fn Game.play(edit self, move: Move) {
     follows(old self, move, self) and @moves == old @moves + [move]
   }
 
-  // A drop adds the robin's letter to the grass, and nothing else changes what lies there.
+  // A drop adds the robin's letter to the grass, and nothing else changes the player's drops.
   claim if succeeds and move == :drop {
     old @letter() is some(letter) and @dropped() == old @dropped() + [letter]
   } else {

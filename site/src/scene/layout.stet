@@ -46,7 +46,7 @@ pub fn Layout.queue(self, place: F64) -> Point {
   }
 }
 
-// Dropped letters lie in the grass in a row, and then in more rows on top.
+// Fallen letters lie in the grass in a row, and then in more rows on top.
 pub fn Layout.litter(self, index: Int) -> Point {
   row_size = max((4.0 * @column / 26.0).to_int_clamped() - 1, 1)
   row = F64(index / row_size)

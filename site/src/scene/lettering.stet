@@ -20,16 +20,29 @@ fn slab(pen: Pen, width: F64, height: F64, drop: F64, color: Str) {
   pen.fill()
 }
 
-pub fn draw_tile(pen: Pen, letter: Letter, at: Point, size: F64, angle: F64 = 0.0) {
+pub fn draw_tile(
+  pen: Pen,
+  letter: Letter,
+  at: Point,
+  size: F64,
+  angle: F64 = 0.0,
+  is_pale: Bool = false,
+) {
   claim write.calls.size == 1
   claim before write(_, text) { text.bytes == [u8(letter) - 32] }
 
+  (edge, face, lettering) = if is_pale {
+    ("#d5dbd0", "#fff", "#767370")
+  } else {
+    ("#9a7040", "#fff8e7", ink)
+  }
+
   placed(pen, at, size, angle, () => {
-    slab(pen, tile_size + 4.0, tile_size + 8.0, 2.0, "#9a7040")
-    slab(pen, tile_size, tile_size, 0.0, "#fff8e7")
+    slab(pen, tile_size + 4.0, tile_size + 8.0, 2.0, edge)
+    slab(pen, tile_size, tile_size, 0.0, face)
     choose_font(pen, 44.0)
     pen.text_align = :center
-    pen.fill_style = ink
+    pen.fill_style = lettering
     write(pen, capital(letter), 0.0, 15.5)
   })
 }

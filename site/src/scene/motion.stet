@@ -1,29 +1,30 @@
 // What's in motion. The game changes at once, and this catches up with it a frame at a time. It
 // learns of a move only by comparing, so no move has to wait for an animation.
 import ../chick { Letter }
-import ../game { Beak, Game, Serving }
+import ../game { Beak, Game, Serving, letters_coming }
 import ./geometry { Point, blend, smooth }
 import ./layout { Layout }
 
 const feeding_seconds = 0.32
 const falling_seconds = 0.85
+const spilling_seconds = 0.8
 const flight_seconds = 1.8
 pub const digesting_seconds = 1.1
 
-// A letter on its way down, to a beak or to its place among the dropped letters. `turn` is how
-// many letters were served before it.
+// A letter on its way down, to a beak or to its place in the grass. `turn` is how many of the day's
+// letters came before it. Its age is negative while it waits to fall.
 pub data Toss { letter: Letter, turn: Int, from: Point, target: Target, age: F64 = 0.0 }
 pub type Target = beak(Beak) | grass(Int)
 
 pub fn Toss.progress(self) -> F64 {
-  @age / (if @target is :beak(_) { feeding_seconds } else { falling_seconds })
+  max(@age, 0.0) / (if @target is :beak(_) { feeding_seconds } else { falling_seconds })
 }
 
 // A move can be taken back and another made between two frames, which leaves the count the same.
 fn Toss.belongs_to(self, game: Game) -> Bool {
   match @target {
     :beak(beak) => game.served.get(@turn) == Serving { letter: @letter, eater: beak }
-    :grass(index) => game.dropped().get(index) == @letter
+    :grass(index) => game.in_grass().get(index) == @letter
   }
 }
 
@@ -72,6 +73,7 @@ fn Pose.advance(edit self, game: Game, beak: Beak, is_being_fed: Bool, seconds: 
 pub data Motion {
   hour: F64 = 0.0,
   served_count: Int = 0,
+  is_won: Bool = false,
   // How many places the waiting letters still have to slide along.
   slide: F64 = 0.0,
   // These two are measured from the robin's usual place.
@@ -83,12 +85,14 @@ pub data Motion {
 
 // `held` is where the player has dragged the letter to, if they're dragging it.
 pub fn Motion.advance(edit self, game: Game, layout: Layout, held: Point?, seconds: F64) {
-  // A letter that's falling to a place in the grass is the one that was dropped there.
+  // A letter that's falling to a place in the grass is the one that belongs there.
   claim every toss in @tosses {
-    if toss.target is :grass(i) { game.dropped().get(i) == toss.letter }
+    if toss.target is :grass(i) { game.in_grass().get(i) == toss.letter }
   }
 
   @notice_servings(game, layout)
+  if game.is_won() and not @is_won { @spill_leftovers(game, layout) }
+  @is_won = game.is_won()
   for edit toss in @tosses { toss.age += seconds }
   @tosses.retain(toss => toss.progress() < 1.0 and toss.belongs_to(game))
   for beak in Beak.all {
@@ -120,6 +124,22 @@ fn Motion.notice_servings(edit self, game: Game, layout: Layout) {
   } else {
     // The game has gone back, or has jumped ahead, so the letters in the air no longer belong.
     @tosses.clear()
+  }
+}
+
+// They're let go one after another. Those that weren't in sight fall from above the leaves.
+fn Motion.spill_leftovers(edit self, game: Game, layout: Layout) {
+  (drop_count, leftovers) = (game.dropped().size, game.leftovers())
+  for i, letter in leftovers {
+    place = drop_count + i
+    from = if i <= letters_coming {
+      layout.queue(F64(i))
+    } else {
+      Point { x: layout.litter(place).x, y: -40.0 }
+    }
+
+    age = -spilling_seconds * F64(i) / F64(leftovers.size)
+    @tosses.push(Toss { letter, turn: game.served.size + i, from, target: :grass(place), age })
   }
 }
 

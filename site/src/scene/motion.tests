@@ -1,5 +1,6 @@
 import ../day { Day }
 import ../game { Move }
+import ../weather { Weather }
 
 const scene = Layout(800.0, 470.0)
 
@@ -55,6 +56,29 @@ test "a swallowed letter that's taken back and dropped between two frames doesn'
   var motion = Motion {}
   motion.run(day.after([:feed(:pip)]), 1)
   motion.run(day.after([:drop]), 1)
+  expect motion.tosses.is_empty()
+}
+
+test "on any won day the leftovers fall once, the robin's first, and land within two seconds" (
+  seed: u16,
+  weather: Weather,
+) {
+  day = Day(seed, weather)
+  won = day.after(day.plan)
+  var motion = Motion {}
+  motion.run(day.after(day.plan[..day.plan.size - 1]), 1)
+  motion.run(won, 1)
+  expect motion.tosses.map(toss => toss.letter) == won.leftovers()
+  expect motion.tosses[0].position(scene).distance_to(scene.queue(0.0)) < 10.0
+  motion.run(won, 119)
+  expect motion.tosses.is_empty()
+}
+
+test "starting again takes the leftovers out of the air" {
+  day = Day(1, :sunny)
+  var motion = Motion {}
+  motion.run(day.after(day.plan), 5)
+  motion.run(day.start(), 1)
   expect motion.tosses.is_empty()
 }
 

@@ -43,12 +43,12 @@ pub fn Picture.draw(self, pen: Pen, layers: Layers) {
   for beak in Beak.all { @bird(beak).draw(pen) }
   @draw_coming(pen, sway)
   pen.draw_image(layers.front, 0, 0, @layout.width, @layout.height)
+  if @game.is_won() { @draw_falling_feathers(pen) }
   @draw_litter(pen)
   for beak in Beak.all { @bird(beak).draw_bubble(pen) }
   @draw_tosses(pen)
   @draw_robin_and_letter(pen)
   for beak in Beak.all { @bird(beak).draw_digestion(pen) }
-  if @game.ending() == :fledged { @draw_falling_feathers(pen) }
 }
 
 fn Picture.draw_falling_feathers(self, pen: Pen) {
@@ -84,19 +84,31 @@ fn Picture.bird(self, beak: Beak) -> Bird {
 fn litter_angle(index: Int) -> F64 { 0.5 * scatter(index, 50) - 0.25 }
 
 fn Picture.draw_litter(self, pen: Pen) {
-  // Each letter in the grass is drawn in its own place, unless it's still on its way there.
+  // Each letter in the grass is drawn in its own place, unless it's still on its way there. Those
+  // after the player's own drops are pale.
   claim draw_tile.calls.size <= @game.in_grass().size
   claim every i, letter in @game.in_grass() {
     @motion.tosses.any(toss => toss.target == :grass(i))
-      or any draw_tile(_, drawn, at, size) returned _ {
-        drawn == letter and identical(at, @layout.litter(i)) and identical(size, litter_size)
+      or any draw_tile(_, drawn, at, size, _, is_pale) returned _ {
+        drawn == letter
+          and identical(at, @layout.litter(i))
+          and identical(size, litter_size)
+          and is_pale == (i >= @game.dropped().size)
       }
   }
 
+  drop_count = @game.dropped().size
   for i, letter in @game.in_grass() {
     is_falling = @motion.tosses.any(toss => toss.target == :grass(i))
     if not is_falling {
-      draw_tile(pen, letter, @layout.litter(i), litter_size, angle: litter_angle(i))
+      draw_tile(
+        pen,
+        letter,
+        @layout.litter(i),
+        litter_size,
+        angle: litter_angle(i),
+        is_pale: i >= drop_count,
+      )
     }
   }
 }
@@ -131,17 +143,19 @@ fn Picture.draw_tosses(self, pen: Pen) {
 
   for toss in @motion.tosses {
     progress = toss.progress()
+    is_leftover = toss.turn >= @game.served.size
+    first_size = if toss.turn > @game.served.size { coming_size } else { held_size }
     (size, angle) = match toss.target {
       :beak(_) => (held_size * (1.0 - 0.85 * progress.powi(2)), 0.0)
-      :grass(i) => (blend(held_size, litter_size, progress), (litter_angle(i) - tau) * progress)
+      :grass(i) => (blend(first_size, litter_size, progress), (litter_angle(i) - tau) * progress)
     }
 
-    draw_tile(pen, toss.letter, toss.position(@layout), size, angle: angle)
+    draw_tile(pen, toss.letter, toss.position(@layout), size, angle: angle, is_pale: is_leftover)
   }
 }
 
 fn Picture.draw_robin_and_letter(self, pen: Pen) {
-  claim (draw_tile called) == (@game.letters_left() > 0)
+  claim (draw_tile called) == (@game.letters_left() > 0 and not @game.is_won())
   claim before draw_tile(_, letter) { @game.letter() == letter }
 
   bob = 3.0 * (@clock * 3.0).sin()

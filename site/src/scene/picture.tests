@@ -1,5 +1,5 @@
 import test_tabs { wait }
-import ../helpers { moves_until_dusk, play }
+import ../helpers { moves_until_dusk, play, winning_moves }
 import ./reading { Reader, sunny_game }
 
 with test_tabs
@@ -40,6 +40,49 @@ test "all of a wasteful day's dropped letters can be read in the grass, in the o
   reader.tab.resize(390, 700, pixel_ratio: 2.0)
   wait(1s)
   expect grass(reader, 59) == dropped
+}
+
+const leftovers = "RNOOWSMAEALTTNUULORTWIGNLNACOEDADAEALCSTOESPREROUT"
+
+// Has a "#" for each tile with dark ink, and a "." for each with pale.
+fn shades(reader: Reader, count: Int) -> Text {
+  scene = reader.layout()
+  List
+    .filled_by(count, i => if reader.darkest_ink(scene.litter(i), litter_size) < 100 {
+      "#"
+    } else {
+      "."
+    })
+    .join("")
+}
+
+test "two seconds after a win, all the leftovers can be read in the grass, and again after a reload" {
+  set_time_limit(180s)
+  reader = Reader()
+  reader.show(sunny_game(winning_moves[..winning_moves.size - 1]))
+  play(reader.tab, "r")
+  wait(2s)
+  expect grass(reader, 50) == leftovers and shades(reader, 50) == ".".repeat(50)
+  expect in_sight(reader) == ""
+  reader.tab.resize(390, 700, pixel_ratio: 2.0)
+  reader.tab.reload()
+  wait(1s)
+  expect grass(reader, 50) == leftovers
+}
+
+test "leftovers lie after the player's own drops and are paler, and a lost day has none" {
+  set_time_limit(180s)
+  reader = Reader()
+  reader.tab.set_reduced_motion(true)
+
+  // Dot drops the O and N of HERON, and fledges on HER.
+  reader.show(sunny_game(winning_moves[..winning_moves.size - 3] + "ddr"))
+  expect grass(reader, 52) == "ON" + leftovers and shades(reader, 4) == "##.."
+
+  reader.show(sunny_game("313132242311" + "d".repeat(16)))
+  expect grass(reader, 16) == "KATIRCRBRABALMIA" and shades(reader, 16) == "#".repeat(16)
+  expect not reader.has_pale_tile(reader.layout().litter(16), litter_size)
+    and in_sight(reader) == "ONDH"
 }
 
 test "the robin's letter and the next three can be read, up to the day's last" {

@@ -16,8 +16,10 @@ const canvas = css("canvas")
 const column_step = 0.05
 const rows = [-0.7, -0.63, -0.56, -0.49, -0.42, -0.35, -0.26, -0.17, -0.09, -0.02]
 
-// Ink is darker than the first of these, and a bubble's faint letter is darker than the second.
+// Each is about halfway from an ink to white: the usual one, a leftover's, and that of a bubble's
+// faint letter.
 const dark = 150
+const pale = 185
 const faint = 215
 
 // Which rows of one column of the grid have ink.
@@ -61,11 +63,33 @@ pub fn Reader.layout(self) -> Layout {
   Layout(box.width, box.height)
 }
 
+const cream = 0xfff8e7
+const white = 0xffffff
+
 // A tile's face is bare above its letter.
-pub fn Reader.has_tile(self, at: Point, size: F64) -> Bool {
+fn Reader.face(self, at: Point, size: F64) -> Int {
   scale = @layout().scale
   color = @tab.color_at(canvas, at.x * scale, (at.y - 24.0 * size) * scale)
-  (color.r, color.g, color.b) == (0xff, 0xf8, 0xe7)
+  (color.r << 16) | (color.g << 8) | color.b
+}
+
+pub fn Reader.has_tile(self, at: Point, size: F64) -> Bool { @face(at, size) == cream }
+
+pub fn Reader.has_pale_tile(self, at: Point, size: F64) -> Bool { @face(at, size) == white }
+
+// The lightness of the darkest ink on a tile, from 0 to 255.
+pub fn Reader.darkest_ink(self, at: Point, size: F64) -> Int {
+  scale = @layout().scale
+  var darkest = 255
+  for x in -14..=14 by 2 {
+    for y in [-8.0, 0.0, 8.0] {
+      point = at.moved(F64(x) * size, y * size)
+      color = @tab.color_at(canvas, point.x * scale, point.y * scale)
+      darkest = min(darkest, max(color.r, max(color.g, color.b)))
+    }
+  }
+
+  darkest
 }
 
 pub fn Reader.tile(self, at: Point, size: F64, angle: F64 = 0.0) -> Text {
@@ -79,7 +103,7 @@ pub fn Reader.bubble(self, at: Point, with_offer: Bool = false) -> Text {
 
 fn Reader.tile_columns(self, at: Point, size: F64, angle: F64) -> List<Column> {
   baseline = at.moved(-15.5 * size * angle.sin(), 15.5 * size * angle.cos())
-  @columns(baseline, 44.0 * size, angle, 11, dark)
+  @columns(baseline, 44.0 * size, angle, 11, if @face(at, size) == white { pale } else { dark })
 }
 
 // Samples `reach` columns on each side of the middle of a baseline.
