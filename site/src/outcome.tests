@@ -69,6 +69,19 @@ test "starting again forgets the moves that were taken back" {
   expect earned(tab).size == 3
 }
 
+test "after taking back every move, starting again wins back the third star" {
+  set_time_limit(120s)
+  tab = open_game()
+  expect tab.is_disabled("Start again")
+  play(tab, "1z")
+  expect tab.is_enabled("Start again")
+  tab.click("Start again")
+  tab.click("Yes, start again")
+  expect tab.is_disabled("Start again")
+  play(tab, winning_moves)
+  expect earned(tab).size == 3
+}
+
 test "a won game is erased only if the player agrees" {
   tab = resume(winning_moves)
   tab.click("Start again")
