@@ -1,5 +1,5 @@
 import test_tabs { BrowserTab, TabStorageArea, css, open_blank_tab, role }
-import ./helpers { message, open_game, play, resume, tally, words }
+import ./helpers { message, open_game, play, resume, tally, winning_moves, words }
 
 with test_tabs
 
@@ -51,6 +51,31 @@ test "starting again asks first, and the keys do nothing meanwhile" {
   tab.click("Start again")
   tab.click("Yes, start again")
   expect tally(tab) == "91 left today, 0 dropped" and words(tab) == ["", "", "", ""]
+}
+
+test "any game but a new one can be started again, which leaves a new one with the same stars" {
+  set_time_limit(120s)
+  tab = open_game()
+  for moves in ["", "1", "d".repeat(20), winning_moves] {
+    for take_backs in [0, 1, 7] {
+      tab.store(:unsent, "journal", journal_with(moves, take_backs))
+      if tab.is_enabled("Start again") {
+        tab.click("Start again")
+        tab.click("Yes, start again")
+      }
+
+      expect tab.stored(:unsent, "journal") == journal_with("", 0)
+      expect tab.is_disabled("Start again")
+    }
+  }
+}
+
+fn journal_with(moves: Str, take_backs: Int) -> Text {
+  json.fill(
+    `{"attempts": {"2027-03-01 sunny": {"moves": ?, "take_backs": ?, "best_stars": 3}}}`,
+    moves,
+    take_backs,
+  )
 }
 
 test "two tabs take turns at one game, and no letter is served twice" {
