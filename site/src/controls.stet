@@ -38,7 +38,7 @@ view Buttons() {
 
   <button
     aria-label="Start again"
-    disabled={game.moves.is_empty()}
+    disabled={not session.can_start_again}
     on.click={await ask_to_start_again()}
   >
     <Icon name={icons.rotate_ccw}/><span class="wide-only">"Start again"</span>

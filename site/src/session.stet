@@ -64,6 +64,8 @@ pub live game = if @plan_step is some(step) {
 pub live can_take_back =
   not @is_watching and not @game.moves.is_empty() and @game.ending() != :fledged
 
+pub live can_start_again = not @game.moves.is_empty() or @attempt.take_backs > 0
+
 // Something to say in place of the report on the last move.
 var notice: Text? = none
 
