@@ -1,5 +1,5 @@
-import test_tabs { css }
-import ./helpers { open_game, play, resume, tally }
+import test_tabs { BrowserTab, css }
+import ./helpers { open_game, play, resume, tally, words }
 
 with test_tabs
 
@@ -13,6 +13,32 @@ test "a card suggests words, and opens the list at the chick's letters" {
   tab.click("Words for Pip")
   expect tab.value("Words that begin with") == "tern"
   expect tab.texts(css(".shelves > *")) == ["2 feathers", "tern", "3 feathers", "terns"]
+}
+
+fn play_on(date: Str, keys: Str) -> BrowserTab {
+  tab = open_game()
+  tab.click(css(".nest"))
+  tab.click("{date}, 0 stars")
+  play(tab, keys)
+  tab
+}
+
+test "a card suggests another word in place of a coarse one" {
+  tab = play_on("Feb 24", "ddd1dd1")
+  expect words(tab)[0] == "PE" and tab.texts(css(".pip .idea")) == ["peek", "peony", "per"]
+}
+
+test "a card that has only coarse words to suggest points to the list, which has them" {
+  tab = play_on("Feb 27", "ddddddd1dd111")
+  expect words(tab)[0] == "SPUN"
+  expect tab.texts(css(".pip .ideas > span")) == ["see the list", "2 words"]
+  tab.click("Words for Pip")
+  expect tab.texts(css("dd")) == ["spun", "spunk"]
+}
+
+test "a card says that a chick is full up if no word is longer" {
+  tab = resume("1ddd1d1")
+  expect words(tab)[0] == "SOT" and tab.texts(css(".pip .ideas > span")) == ["full up", "1 word"]
 }
 
 test "the list can be searched, and typing there makes no move" {
