@@ -53,6 +53,7 @@ h2 { font-size: 1.2rem; line-height: 1.2 }
   font: 1.05rem/22px var(--font-heading);
 }
 
+.no-idea { font-size: min(1em, 4vw); white-space: nowrap }
 .idea b { color: #b3400c }
 .more { color: #6b5a48; font-size: 0.7rem; line-height: 1.3; text-decoration: underline }
 

@@ -64,7 +64,9 @@ view Ideas(game: Game, beak: Beak, on.look_up) {
     } else {
       ideas = hints.ideas(letters, game.in_sight().as_str())
       <span class="examples">
-        if ideas.is_empty() { "full up" }
+        if ideas.is_empty() {
+          if hints.extensions(letters).is_empty() { "full up" } else { <span class="no-idea">"see the list"</span> }
+        }
         for idea in ideas.first_items(3) { <Idea word={idea} next={letters.size}/> }
       </span>
       <span class="more">{listed.beginning_with(letters).size.with_noun("word", "words")}</span>

@@ -2,6 +2,12 @@
 import ./chick { feathers_from }
 import ./lexicon { listed, longest_word, shortest_word }
 
+// Children play this, so these are never suggested. They can still be played and looked up.
+const coarse_words: [Str] = [
+  "cock", "cocks", "damn", "damned", "damning", "damns", "pee", "poop", "prick", "pricks", "sex",
+  "sexes", "sissy", "slag", "spunk", "wench",
+]
+
 pub fn extensions(letters: Str) -> List<Text> {
   listed.beginning_with(letters).filter(word => word != letters)
 }
@@ -9,8 +15,12 @@ pub fn extensions(letters: Str) -> List<Text> {
 // The shortest word for each letter that could come next. Those whose letter is in sight come
 // first, and then the nearest meals.
 pub fn ideas(letters: Str, in_sight: [u8]) -> List<Text> {
+  claim every idea in result { not coarse_words.has(idea) }
+
   var by_next_letter = Map<u8, Text>()
   for word in extensions(letters).sorted_by(word => word.size) {
+    invariant every _, idea in by_next_letter { not coarse_words.has(idea) }
+    if coarse_words.has(word) { continue }
     if not by_next_letter.has(word[letters.size]) { by_next_letter[word[letters.size]] = word }
   }
 

@@ -32,6 +32,8 @@ test "a card that has only coarse words to suggest points to the list, which has
   tab = play_on("Feb 27", "ddddddd1dd111")
   expect words(tab)[0] == "SPUN"
   expect tab.texts(css(".pip .ideas > span")) == ["see the list", "2 words"]
+  tab.resize(320, 640)
+  expect tab.bounding_box(css(".no-idea")).width <= tab.bounding_box("Words for Pip").width
   tab.click("Words for Pip")
   expect tab.texts(css("dd")) == ["spun", "spunk"]
 }
