@@ -9,6 +9,17 @@ test "the list has everyday words, and a word that's of two kinds has the ending
   expect everyday.words().list().filter(word => not listed.has(word)) == []
 }
 
+test "the list has the words that the owner missed, with their endings" {
+  missed = """
+    attest attests attested astern retest retests retested earner earners relearn relearns relearnt
+    reseal reseals resealed enrol enrols enrolled emoji emojis bot bots orc orcs colour colours
+    coloured honour honours honoured odour odours armour armours armoured centre centres centred
+    centring metre metres litre litres
+    """
+  expect missed.words().list().filter(word => not listed.has(word)) == []
+  expect not listed.has("enroled") and not listed.has("enroling")
+}
+
 test "the list leaves out misspellings, and words that are too short or too long" {
   for word in ["", "at", "wor", "berrys", "hopeing", "sitted", "gooses", "hungriest"] {
     expect not listed.has(word)

@@ -43,6 +43,15 @@ test "a card says that a chick is full up if no word is longer" {
   expect words(tab)[0] == "SOT" and tab.texts(css(".pip .ideas > span")) == ["full up", "1 word"]
 }
 
+test "the list finds the words that were added for the owner" {
+  tab = open_game()
+  tab.click("Words for Dot")
+  for word in ["attest", "attested", "astern", "orcs", "colours"] {
+    tab.type("Words that begin with", word)
+    expect tab.texts(css("dd")).first() == word
+  }
+}
+
 test "the list can be searched, and typing there makes no move" {
   tab = open_game()
   tab.click("Words for Dot")
