@@ -59,6 +59,11 @@ const later_text = """
   upstairs vacation veiled veiling visibly volleyed voyaged voyaging wardrobe warmer warmest
   warranty weakness weighted whites wildlife woodland wormed worming wrinkled writings zeroed
   zeroing
+
+  armour armoured armours astern attest attested attests bot bots centre centred centres centring
+  colour coloured colours earner earners emoji emojis enrol enrols honour honoured honours litre
+  litres metre metres odour odours orc orcs relearn relearns relearnt reseal resealed reseals retest
+  retested retests
   """
 
 test "no word ever leaves the list" {

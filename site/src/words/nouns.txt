@@ -10,7 +10,7 @@ basket bath bather baton battery bay beach beacon beak beaker bean beard beast b
 bedroom bedtime bee beech beer beet beetle behavior belief bell belly bench benefit beret berry bib
 bicycle biker bin binder biped birch bird birth biscuit bishop bistro biter blade blanket blazer
 blender blimp blob bloc blog bloke blouse bluebell blurb boa boar body bog boiler bonnet bonus boon
-booth bosom bottom bough boulder boundary bouquet bout boxer boy bra bracket brain bramble brat
+booth bosom bot bottom bough boulder boundary bouquet bout boxer boy bra bracket brain bramble brat
 breath breeze briar brick bride brig brim brine brook broom broth brother brow browser brute bucket
 buddy buffalo buffet bug buggy bugle builder bulb bull bullet bun bunker bunny bunting bureau
 burger burglar burr bus bush business butler buyer byte cab cabbage cabin cabinet cable cadet cafe
@@ -38,8 +38,10 @@ dimple diner dinghy dinner dipper disc disco disease dish disk ditch ditty diva 
 divot doc docket doctor document doe dog dogma doll dollar dolly dolphin dolt domain dome donkey
 donor donut door doorway dorm dough dove dowel dowry dozen dragon drake drama drawer drawing
 drifter driver drought drummer dryer duchy duct dud dude due duet dugout duke dummy dunce dune duo
-duration dusk duty dynamo eagle ear earl earring earth earwig easel eater eatery eave edict edition
+duration dusk duty dynamo eagle ear earl earner earring earth earwig easel eater eatery eave edict
+edition
 editor eel effect effort egg ego egret eight elder elegy element elixir elk elm email ember emblem
+emoji
 emotion emperor empire emu enamel ending enemy energy engine enigma entity entree entry envelope
 envoy enzyme eon epic episode era eraser errand error essay estate ester ether ethic evening event
 evil ewe exam example exchange exercise expert expo extra fable fabric facet facility fact factor
@@ -77,7 +79,7 @@ laser lass lath lathe latte lattice laundry laurel lava law lawn lawyer layout l
 league learner leather ledge ledger leech leek leg legacy legend legion lemon lemur lender length
 lens lentil leopard lesson letter lettuce levee lever lexicon liar library lichen lid liege
 lifeline lifter ligament lighter lilac lily limb lime limpet linen liner lineup linnet lintel lion
-lioness lip liquid liter liver lizard llama loader loafer loan lobby lobe lobster local locale
+lioness lip liquid liter litre liver lizard llama loader loafer loan lobby lobe lobster local locale
 location locker locket locust lode lodger loft logic logo loin loner lookout loon lord lorry loser
 loss lot lotion lottery lotus lounge lout lover lozenge lung lure lute lynx lyre lyrebird lyric
 mace machine macro madam maggot magnet magpie maid maiden mailbox major maker male mall mallard
@@ -85,7 +87,8 @@ mallet malt mama mammal mammoth manager mandate mane mango mania manner manor ma
 manual maple marble mare margin marina marine marker marlin marmot marrow marsh marten martin
 martyr mascot mason mass mast mat material matron matter maw maxim mayfly mayor maze mead meadow
 meal meaning meat medal medic meeting melody melon member memo memory mentor menu mercy mermaid
-mesa message metal meteor meter method metro midge mile miller million mimic mind miner mineral
+mesa message metal meteor meter method metre metro midge mile miller million mimic mind miner
+mineral
 mini minion mink minnow minor minute miracle mirage mirror miser misery missile mission mite mitt
 mitten mixer mixture moat mode modem module molar mole mom moment money monitor monk monkey monster
 month mood moon moor moral morning morsel mosaic mosque moss motel moth mother motif motion motive
@@ -95,9 +98,11 @@ napkin napper nation native nature navel navy nebula neck nectar needle negative
 nester nestling nettle network neuron newt nib niche nickel nickname niece night nightjar nine
 ninja ninth nipper nitrate noble node noise nomad noodle nook noon noose norm nostril notation
 notion noun nova novel novice nozzle nuance nugget nun nursery nut nuthatch nutmeg nylon nymph oaf
-oak oar oat oath oatmeal oboe ocean ocelot octave octet oddity ode odor office officer official
+oak oar oat oath oatmeal oboe ocean ocelot octave octet oddity ode odor odour office officer
+official
 ogre ohm oiler oldie olive omelet omen onion onset opal opener opening opera operator opiate
-opinion optic option oracle orange orator orb orca orchard orchid ordeal ore organ origin original
+opinion optic option oracle orange orator orb orc orca orchard orchid ordeal ore organ origin
+original
 oriole osprey ostrich other otter ounce outcome outfit outing outlaw outlet outline output oval
 oven owl owlet owner oxide oyster pacer package packet pact paddock padre pagan pager pagoda pail
 painter pal palace palate palette pallet palm pancake panda pane panel pang panini pansy panther

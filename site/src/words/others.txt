@@ -9,7 +9,7 @@ amity ammo amok among amply analysis ancient and anew angst anise annex annual a
 ante anti antique anxious any anybody anyhow anymore anyone anything anyway anywhere aorta apace
 apart apex aplomb appendix apron aptly aqua arable ardent ardor are area areas argon arid arisen
 arose around array arrays arson art artful arts arty ascent ashamed ashen ashore ashy aside askew
-asleep asp aspire asps assay asterisk astir astray astute ate atomic atone atoned atones atop
+asleep asp aspire asps assay asterisk astern astir astray astute ate atomic atone atoned atones atop
 attire attitude auburn audience audio aught august auk auks aural avail avails average avian aviary
 avid avow avows aware awash away awesome awful awhile awl awls awning awoke awoken awry axed axes
 axial axiom axis aye ayes azure backup backward bacon bad bade badly bah balsa balsam banal barely
@@ -42,7 +42,9 @@ duvet duvets dwelt dyer dying dynamic each eager eagerly earful earnest earthen 
 eastern eaten ebony echo echoed echoes economy ecru eek eerily eft efts eggnog eider eighteen
 eighth eighty either eland elastic elderly eldest electron elegant elephant elevator eleven elf
 elfin eligible elite ell else elves embed embedded embeds emcee emerald emery emir emirs emit emits
-emitted emote emoted emotes employee employer ennui enough entire entirely entitled entrance eon
+emitted emote emoted emotes employee employer ennui enough enrol enrols entire entirely entitled
+entrance
+eon
 epoch epochs equality equally equine equip equips equity eras ere erg ergo ermine errant erst eta
 etas eternal ethical ethnic ethos euro euros eve evenly ever every everyday everyone eves evidence
 ewer ewers exactly excel excels except excess exotic expel expels explicit exposure extent external
@@ -141,7 +143,8 @@ rang rant rapidly rapier rapport rapt rapture rarely raring rashly raspy rather 
 rayon reaction readable readily real really rearm rebel rebels rebid reborn rebuff rebuilt rebus
 rebut recap recaps recast recent recently recoup recur recurs recut redid redo redoes redone redraw
 ref refer referred refers refit refits refs regal regalia regatta reggae regret regrets regrow
-regular rehab rehash reindeer relaid relation relevant reliable reliance reliant relief relit
+regular rehab rehash reindeer relaid relation relearnt relevant reliable reliance reliant relief
+relit
 remade remiss remit remits remix remnant remorse remote removal renal renown rental rentals rep
 repaid repast repel repels reporter repot reps republic reran reread rerun reruns resale research
 resell reset resets residue resold respite restful retake retch retie retold retook retro revamp

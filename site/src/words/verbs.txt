@@ -2,8 +2,9 @@ abide abort absorb abuse accept access accord account accuse ache achieve acquir
 adapt add adjust admire adopt adore adorn advance advise affect affirm afford age agree aid ail aim
 air alarm alert align allay allocate allow ally alter amass amaze amble ambush amend amount amuse
 anchor anger angle annex annoy answer appeal appear append applaud apply approach approve arc arch
-argue arm arrange array arrest arrive ascend ask aspire assert assess assign assist assume assure
-attach attack attain attempt attend attract audit avail avenge average avert avoid avow await
+argue arm armour arrange array arrest arrive ascend ask aspire assert assess assign assist assume
+assure
+attach attack attain attempt attend attest attract audit avail avenge average avert avoid avow await
 awaken awe baa babble back badger baffle bag bail bait bake balance bale balk ball ban band bandage
 bang banish bank banter bar barb bare bargain barge bark barter base bash bask baste bat batch
 bathe batter battle bawl bead beam beckon bed beef beep beg behave belch believe bellow belong belt
@@ -16,12 +17,14 @@ breeze brew bribe bridge bridle brief bristle broil brood brown browse bruise br
 buckle bud budge budget buff buffer bulge bulk bully bump bunch bundle bungle bunk bunt buoy burden
 burn burp burrow bury bust bustle busy butt butter button buzz bypass cache cackle cage cake call
 calm camp can cancel cane canoe canter cap capture card care caress carry cart carve cash cater
-cause caution cave caw cease cede cement center chafe chain chair chalk champ chance change chant
+cause caution cave caw cease cede cement center centre chafe chain chair chalk champ chance change
+chant
 char charge charm chart chase chat chatter cheat check cheep cheer cherish chew chide chill chime
 chip chirp chisel choke chomp chop chorus chuck chuckle chug churn circle cite clack claim clamber
 clamp clang clank clap clash clasp class clatter claw clean cleanse clear clench click climb clinch
 clink clip cloak clock clog clone close clot clothe cloud clout clown club cluck clue cluster
-clutch clutter coach coast coat coax cobble cock code coerce coil coin collect collide color comb
+clutch clutter coach coast coat coax cobble cock code coerce coil coin collect collide color colour
+comb
 combine comfort command comment compare compete compile complain comply compose compress compute
 con conceal concern conduct confess confirm conform confuse connect consent consider consist
 console consult consume contact contain contest continue convert convey coo cook cool cop cope copy
@@ -63,7 +66,8 @@ ground group grout grovel growl grudge grumble grunt guard guess guide gulp gum 
 gust guzzle hack haggle hail halt halve hammer hand handle happen harass harbor harden hark harm
 harrow harry harvest hash hassle hasten hatch hate haul haunt hazard haze head heal heap heat heave
 heckle hedge heed heel heft help hem herald herd hew hex hiccup hijack hike hinder hinge hint hire
-hiss hitch hoard hoax hobble hog hoist hole holler hollow home hone honk honor hoof hook hoop hoot
+hiss hitch hoard hoax hobble hog hoist hole holler hollow home hone honk honor honour hoof hook hoop
+hoot
 hop hope hose host hound house hover howl huddle huff hug hum humble humor hump hunch hunger hunt
 hurl hurry hurtle hush hustle hype ice identify idle ignite ignore imagine imitate impact impair
 impart impede imply import impose impress improve incite incline include increase indent index
@@ -105,11 +109,14 @@ rake rally ram ramble ramp ranch range rank rankle rant rap rasp rate ratify rat
 rave ravel raze reach react realize ream reap rear reason rebound rebuff rebuke recall recant
 recede receive recite reckon reclaim recline recoil record recount recover recycle redden redeem
 reduce reek reel referee refill refine reflect reform refresh refuel refund refuse refute regain
-regale regard register reheat reign rein reject rejoice rejoin relate relax relay release relent
+regale regard register reheat reign rein reject rejoice rejoin relate relax relay relearn release
+relent
 relieve relish relive reload rely remain remark remember remind remove rename render renew rent
-reopen repair repeal repeat repent replace replay reply report repose request require rescue resent
+reopen repair repeal repeat repent replace replay reply report repose request require rescue reseal
+resent
 reserve reside resign resist resolve respect respond rest restart restore restrict result resume
-retail retain retire retitle retort retrace retreat retrieve retry return reuse rev reveal revel
+retail retain retest retire retitle retort retrace retreat retrieve retry return reuse rev reveal
+revel
 revere reverse revert review revile revise revive revoke revolt revolve reward rhyme rib riddle rig
 right rile rim rinse riot rip ripen ripple risk rivet roam roar roast rob rock rocket roil roll
 romp roof room roost root rope rot rotate round rouse rout route rove row rub rue ruffle ruin rule
