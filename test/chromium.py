@@ -1,0 +1,81 @@
+"""Drives a real Chromium over the built page, for what a page test can't do."""
+import contextlib
+import functools
+import http.server
+import json
+import os
+import signal
+import subprocess
+import tempfile
+import threading
+import time
+import unittest
+
+TALLY = "document.querySelector('.tally')?.textContent"
+
+
+class QuietHandler(http.server.SimpleHTTPRequestHandler):
+    def log_message(self, *_):
+        pass
+
+
+class Browser:
+    """Drives one tab through the DevTools protocol, whose messages each end with a zero byte."""
+
+    def __init__(self, process, address):
+        self.process, self.last_id = process, 0
+        target = self.call("Target.createTarget", url=address)
+        self.tab = self.call("Target.attachToTarget", flatten=True, **target)
+        while not self.evaluate(TALLY):
+            time.sleep(0.2)
+        time.sleep(2)
+
+    def call(self, method, tab=None, **params):
+        self.last_id += 1
+        request = {"id": self.last_id, "method": method, "params": params, **(tab or {})}
+        self.process.stdin.write(json.dumps(request).encode() + b"\0")
+        self.process.stdin.flush()
+        while True:
+            reply = json.loads(b"".join(iter(lambda: self.process.stdout.read(1) or b"\0", b"\0")))
+            if reply.get("id") == self.last_id:
+                return reply["result"]
+
+    def evaluate(self, script):
+        reply = self.call("Runtime.evaluate", self.tab, expression=script, returnByValue=True)
+        return reply["result"].get("value")
+
+    def play(self, keys):
+        for key in keys:
+            for kind in ["keyDown", "keyUp"]:
+                self.call("Input.dispatchKeyEvent", self.tab, type=kind, key=key)
+
+
+class SiteTest(unittest.TestCase):
+    def setUp(self):
+        self.profile = self.enterContext(tempfile.TemporaryDirectory(ignore_cleanup_errors=True))
+        handler = functools.partial(QuietHandler, directory=os.environ.get("SITE", "site/tmp/site"))
+        server = self.enterContext(http.server.ThreadingHTTPServer(("127.0.0.1", 0), handler))
+        threading.Thread(target=server.serve_forever, daemon=True).start()
+        self.addCleanup(server.shutdown)
+        self.address = f"http://127.0.0.1:{server.server_port}/"
+
+    @contextlib.contextmanager
+    def open_and_then_kill(self, *flags):
+        # Chromium reads the protocol from descriptor 3, and writes it to descriptor 4.
+        command = ["sh", "-c", 'exec "$@" 3<&0 4>&1 >/dev/null 2>&1', "sh"]
+        command += [os.environ.get("CHROME_PATH", "chromium"), "--headless", "--no-sandbox"]
+        command += ["--disable-background-networking", "--remote-debugging-pipe"]
+        command += [f"--user-data-dir={self.profile}", *flags]
+        pipe = subprocess.PIPE
+        with subprocess.Popen(command, stdin=pipe, stdout=pipe, start_new_session=True) as process:
+            try:
+                yield Browser(process, self.address)
+            finally:
+                os.killpg(process.pid, signal.SIGKILL)
+
+
+def run_tests(seconds):
+    """Runs the script's tests, and stops them and their browsers if they take too long."""
+    signal.signal(signal.SIGALRM, signal.default_int_handler)
+    signal.alarm(seconds)
+    unittest.main()

@@ -1,0 +1,73 @@
+#!/usr/bin/env python3
+"""Listens to the built page in a real Chromium. `stet test --scripts` runs it."""
+import time
+
+from chromium import SiteTest, run_tests
+
+# This taps whatever the page sends to the speakers. At this sample rate an ear remembers the last
+# four seconds, so a busy machine doesn't miss a chirp.
+WIRETAP = """
+window.AudioContext = class extends AudioContext {
+  constructor() {
+    super({ sampleRate: 8000 })
+    window.audio = this
+    this.tap = this.createGain()
+    this.tap.connect(super.destination)
+    this.listen()
+  }
+
+  get destination() { return this.tap }
+
+  listen() { this.ear = this.tap.connect(new AnalyserNode(this, { fftSize: 32768 })) }
+
+  get has_sounded() {
+    const samples = new Float32Array(this.ear.fftSize)
+    this.ear.getFloatTimeDomainData(samples)
+    return samples.some(sample => Math.abs(sample) > 0.01)
+  }
+}
+"""
+
+
+class Sound(SiteTest):
+    def setUp(self):
+        super().setUp()
+        self.browser = self.enterContext(self.open_and_then_kill("--force-prefers-reduced-motion"))
+        self.browser.evaluate(WIRETAP)
+
+    def wait_for(self, condition, seconds):
+        deadline = time.monotonic() + seconds
+        while not self.browser.evaluate(condition):
+            if time.monotonic() > deadline:
+                return False
+            time.sleep(0.1)
+        return True
+
+    def is_heard(self, key, seconds):
+        self.browser.evaluate("void window.audio?.listen()")
+        self.browser.play(key)
+        return self.wait_for("window.audio?.has_sounded", seconds)
+
+    def expect_chirp(self, key):
+        self.assertTrue(self.is_heard(key, seconds=20), f"{key} made no sound")
+
+        # The chirp has to end, or it would be taken for the next key's.
+        end = self.browser.evaluate("audio.currentTime + 0.5")
+        self.assertTrue(self.wait_for(f"audio.currentTime > {end}", seconds=20))
+
+    def expect_silence(self, key):
+        self.assertFalse(self.is_heard(key, seconds=2), f"{key} made a sound")
+
+    def toggle_sound(self):
+        self.browser.evaluate("document.querySelector('[aria-label=Sound]').click()")
+
+    def test_a_move_chirps_just_when_sound_is_on(self):
+        self.expect_chirp("1")
+        self.toggle_sound()
+        self.expect_silence("2")
+        self.toggle_sound()
+        self.expect_chirp("3")
+
+
+if __name__ == "__main__":
+    run_tests(seconds=240)
