@@ -61,11 +61,23 @@ class Sound(SiteTest):
     def toggle_sound(self):
         self.browser.evaluate("document.querySelector('[aria-label=Sound]').click()")
 
+    def have_browser(self, stop, state):
+        self.browser.evaluate(f"void audio.{stop}()")
+        self.assertTrue(self.wait_for(f"audio.state == '{state}'", seconds=20))
+
     def test_a_move_chirps_just_when_sound_is_on(self):
         self.expect_chirp("1")
         self.toggle_sound()
         self.expect_silence("2")
         self.toggle_sound()
+        self.expect_chirp("3")
+
+    def test_the_next_move_brings_back_a_suspended_sound(self):
+        self.expect_chirp("1")
+        self.toggle_sound()
+        self.expect_silence("2")
+        self.toggle_sound()
+        self.have_browser("suspend", "suspended")
         self.expect_chirp("3")
 
 
