@@ -80,6 +80,18 @@ class Sound(SiteTest):
         self.have_browser("suspend", "suspended")
         self.expect_chirp("3")
 
+    def test_however_often_the_sound_is_stopped_every_kind_of_chirp_comes_back(self):
+        self.expect_chirp("1")
+        for stop, state in [("close", "closed"), ("suspend", "suspended")]:
+            # These are a refusal, a drop and a meal.
+            for key in ["q", "d", "2"]:
+                self.have_browser(stop, state)
+                self.expect_chirp(key)
+
+        self.have_browser("suspend", "suspended")
+        self.toggle_sound()
+        self.expect_silence("d")
+
 
 if __name__ == "__main__":
     run_tests(seconds=240)
