@@ -65,7 +65,11 @@ view Ideas(game: Game, beak: Beak, on.look_up) {
       ideas = hints.ideas(letters, game.in_sight().as_str())
       <span class="examples">
         if ideas.is_empty() {
-          if hints.extensions(letters).is_empty() { "full up" } else { <span class="no-idea">"see the list"</span> }
+          if hints.extensions(letters).is_empty() {
+            "full up"
+          } else {
+            <span class="no-idea">"see the list"</span>
+          }
         }
         for idea in ideas.first_items(3) { <Idea word={idea} next={letters.size}/> }
       </span>

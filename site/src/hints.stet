@@ -20,6 +20,7 @@ pub fn ideas(letters: Str, in_sight: [u8]) -> List<Text> {
   var by_next_letter = Map<u8, Text>()
   for word in extensions(letters).sorted_by(word => word.size) {
     invariant every _, idea in by_next_letter { not coarse_words.has(idea) }
+
     if coarse_words.has(word) { continue }
     if not by_next_letter.has(word[letters.size]) { by_next_letter[word[letters.size]] = word }
   }
