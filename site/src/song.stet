@@ -9,7 +9,10 @@ pub live is_on = @preference.value
 // A browser allows sound only after a click or a key press, so this is made for the first chirp.
 var audio: AudioContext? = none
 
-pub fn toggle() { @preference.set(not @is_on) }
+pub fn toggle() {
+  sing.stop()
+  @preference.set(not @is_on)
+}
 
 // A note that slides between two pitches, in hertz.
 data Chirp { from: F64, to: F64 }
@@ -39,10 +42,20 @@ pub fn sing_refusal() {
   sing([Chirp { from: 380.0, to: 330.0 }, Chirp { from: 330.0, to: 280.0 }])
 }
 
-fn sing(song: [Chirp]) {
+// Only the latest song waits for the browser, so that they don't all come at once.
+action sing(song: List<Chirp>) {
+  restart if running
+
   if not @is_on { return }
+  if @audio?.state == :closed { @audio = none }
   if @audio is none and window.supports("AudioContext") { @audio = AudioContext() }
   context = @audio else return
+
+  // If the browser won't resume the sound yet, the next move asks again.
+  if context.state != :running {
+    await context.resume() catch _ { return }
+  }
+
   for i, chirp in song {
     start = context.current_time + 0.09 * F64(i)
     tone = OscillatorNode(context, type: :sine)
