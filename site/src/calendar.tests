@@ -46,6 +46,16 @@ test "earlier days can be played, and later ones can't" {
   expect heading(tab) == "Choose a nest. This is Feb 2, Sunny"
 }
 
+test "a date outside today's year has its year, in the calendar and the header" {
+  tab = open_game()
+  tab.click(css(".nest"))
+  for _ in 0..4 { tab.click("Earlier") }
+  expect tab.texts(css(".day span"))[3..5] == ["Jan 1", "Dec 31, 2026"]
+  tab.click("Dec 31, 2026, 0 stars")
+  expect heading(tab) == "Choose a nest. This is Dec 31, 2026, Sunny"
+  expect tab.texts(css(".nest")) == ["Dec 31, 2026 · Sunny"]
+}
+
 test "a win shows in the calendar and the streak, and leads to the next weather" {
   tab = resume(winning_moves[..winning_moves.size - 1])
   play(tab, "r")
