@@ -56,6 +56,35 @@ test "a date outside today's year has its year, in the calendar and the header" 
   expect tab.texts(css(".nest")) == ["Dec 31, 2026 · Sunny"]
 }
 
+test "no two dates have the same name, and each fits its button on a small phone" {
+  set_time_limit(120s)
+  tab = open_game()
+  tab.resize(320, 640)
+  tab.click(css(".nest"))
+  var names = Set<Text>()
+
+  // These pages go back into a third year.
+  for _ in 0..32 {
+    for name in tab.texts(css(".day span")) {
+      expect not names.has(name)
+      names.add(name)
+    }
+
+    expect not tab.overflows_horizontally(css("dialog, .days, .day"))
+    (buttons, stars) = (tab.bounding_boxes(css(".day")), tab.bounding_boxes(css(".day small")))
+    for i, button in buttons {
+      expect stars[i].y + stars[i].height <= button.y + button.height
+    }
+
+    tab.click("Earlier")
+  }
+
+  tab.click("Nov 30, 2025, 0 stars")
+  expect not tab.overflows_horizontally(css("html, main > header, .nest"))
+  expect not tab.bounding_box(css("h1")).overlaps(tab.bounding_box(css(".nest")))
+  expect tab.bounding_box("How to play").width >= 30.0
+}
+
 test "a win shows in the calendar and the streak, and leads to the next weather" {
   tab = resume(winning_moves[..winning_moves.size - 1])
   play(tab, "r")
