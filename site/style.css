@@ -32,6 +32,12 @@ main > header {
 
 .nest span:has(> svg) { line-height: 0 }
 
+/* On a small phone, a date's year goes on a second line. */
+@media (width < 440px) {
+  main > header .nest { padding-inline: 8px }
+  .nest .date { max-width: 4.2em; line-height: 1.1; white-space: normal; text-align: center }
+}
+
 h1 { margin: 0 auto 0 0; font-size: clamp(1rem, 4.6vw, 1.6rem); white-space: nowrap }
 
 .stage { position: relative }

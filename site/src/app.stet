@@ -68,7 +68,7 @@ view Header() {
       on.click={@popup = :calendar}
     >
       <Icon name={weather_icon(weather)}/>
-      <span>{date}<span class="wide-only">" · {weather.label}"</span></span>
+      <span class="date">{date}<span class="wide-only">" · {weather.label}"</span></span>
       <span class="wide-only"><Icon name={icons.chevron_down}/></span>
     </button>
     <button class="icon" aria-label="Sound" aria-pressed={song.is_on} on.click={song.toggle()}>

@@ -2,7 +2,8 @@
 
 .days { display: grid; grid-template-columns: repeat(auto-fill, minmax(64px, 1fr)); gap: 6px }
 
-.day { display: grid; justify-items: center; gap: 0; height: 54px; padding: 6px 0; font-size: 0.8rem }
+.day { display: grid; place-content: center; justify-items: center; gap: 0; height: 60px; padding: 3px 0; font-size: 0.8rem }
+.day span { line-height: 1.05; white-space: normal; text-align: center }
 .day[aria-current="true"] { border-color: #c4501b; box-shadow: 0 0 0 1px #c4501b }
 .day small { color: #85775f; font-size: 0.85rem }
 .day .starred { color: #c98200 }

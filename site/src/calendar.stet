@@ -18,7 +18,8 @@ pub table weather_icon(weather: Weather) -> Drawing {
 }
 
 pub fn date_label(date: Date) -> Text {
-  if date == session.today { "Today" } else { locale.date(date, :month_and_day) }
+  if date == session.today { return "Today" }
+  locale.date(date, if date.year == session.today.year { :month_and_day } else { :medium })
 }
 
 pub view Calendar(on.close) {

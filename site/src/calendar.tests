@@ -1,3 +1,4 @@
+import json
 import test_tabs { BrowserTab, css, open_blank_tab, role, wait }
 import ./helpers { open_game, play, resume, tally, winning_moves, words }
 
@@ -83,6 +84,24 @@ test "no two dates have the same name, and each fits its button on a small phone
   expect not tab.overflows_horizontally(css("html, main > header, .nest"))
   expect not tab.bounding_box(css("h1")).overlaps(tab.bounding_box(css(".nest")))
   expect tab.bounding_box("How to play").width >= 30.0
+}
+
+test "a date and its year fit the header's button on a small phone, in every month" {
+  set_time_limit(120s)
+  tab = open_game()
+  tab.resize(320, 640)
+  for month in 1..=12 {
+    date = "2026-{month.zero_pad(2)}-28"
+    tab.store(
+      :local,
+      "choice",
+      json.fill(`{"made_on": "2027-03-01", "nest": {"date": ?, "weather": "sunny"}}`, date),
+    )
+    tab.reload()
+    expect tab.has_text(css(".nest"), "28, 2026")
+    expect not tab.overflows_horizontally(css("html, main > header, .nest, .nest .date"))
+    expect tab.bounding_box(css(".nest .date")).height < tab.bounding_box(css(".nest")).height
+  }
 }
 
 test "a win shows in the calendar and the streak, and leads to the next weather" {
