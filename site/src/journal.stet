@@ -76,14 +76,20 @@ pub fn Journal.read(text: Str) -> Journal {
   Journal { attempts, is_damaged: not is_empty }
 }
 
-// A damaged text may not be JSON at all, so this finds each entry by its key.
+// A damaged text may not be JSON at all, so this looks for an entry between each key and the next.
 fn readable_entries(text: Str) -> Map<Text, Attempt> {
-  var attempts = Map<Text, Attempt>(), end = 0
+  var stretches = List<(Text, Text)>()
   for piece in text.split('"') {
-    end += piece.size + 1
-    if is_key(piece) and end < text.size and attempt_after_key(text[end..]) is some(attempt) {
-      attempts[piece] = attempt
+    if is_key(piece) {
+      stretches.push((piece, ""))
+    } else if not stretches.is_empty() {
+      stretches[stretches.size - 1].1.add("{piece}\"")
     }
+  }
+
+  var attempts = Map<Text, Attempt>()
+  for (key, stretch) in stretches {
+    if attempt_after_key(stretch) is some(attempt) { attempts[key] = attempt }
   }
 
   attempts
