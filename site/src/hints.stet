@@ -4,8 +4,8 @@ import ./lexicon { listed, longest_word, shortest_word }
 
 // Children play this, so these are never suggested. They can still be played and looked up.
 const coarse_words: [Str] = [
-  "cock", "cocks", "damn", "damned", "damning", "damns", "pee", "poop", "prick", "pricks", "sex",
-  "sexes", "sissy", "slag", "spunk", "wench",
+  "cock", "cocked", "cocking", "cocks", "damn", "damned", "damning", "damns", "pee", "poop",
+  "prick", "pricked", "pricking", "pricks", "sex", "sexes", "sissy", "slag", "spunk", "wench",
 ]
 
 pub fn extensions(letters: Str) -> List<Text> {

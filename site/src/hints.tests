@@ -1,6 +1,6 @@
 // This is the owner's list, written out apart from the one that the cards use.
-const never_suggested =
-  "cock cocks damn damned damning damns pee poop prick pricks sex sexes " + "sissy slag spunk wench"
+const never_suggested = "cock cocks damn damned damning damns pee poop prick pricks sex sexes "
+  + "sissy slag spunk wench cocked cocking pricked pricking"
 
 test "no letters lead to a coarse idea, and every other way to go on still has an idea" {
   coarse = never_suggested.words().list()
