@@ -83,8 +83,8 @@ class Sound(SiteTest):
     def test_however_often_the_sound_is_stopped_every_kind_of_chirp_comes_back(self):
         self.expect_chirp("1")
         for stop, state in [("close", "closed"), ("suspend", "suspended")]:
-            # These are a refusal, a drop and a meal.
-            for key in ["q", "d", "2"]:
+            # These are a refusal, a drop, a meal and a cough.
+            for key in ["q", "d", "2", "c"]:
                 self.have_browser(stop, state)
                 self.expect_chirp(key)
 

@@ -12,6 +12,7 @@ pub type Chick {
   // A chick never holds letters that no listed word begins with, and only digests listed words.
   claim @letters == "" or listed.words.any(word => word.starts_with(@letters))
   claim every meal in @meals { listed.words.has(meal) }
+  claim every byte in @letters.bytes { 'a' <= byte <= 'z' }
 
 pub spec fn Chick.is_new(self) -> Bool { @letters == "" and @meals.is_empty() and @hunger == 0 }
 
@@ -35,7 +36,7 @@ pub fn Chick.feathers(self) -> Int {
   @meals.sum(meal => feathers_from(meal))
 }
 
-// Every letter that the chick has ever swallowed, in order.
+// Every letter that the chick has swallowed and kept down, in order.
 pub spec fn Chick.swallowed(self) -> [u8] { @meals.flat_map(meal => meal.bytes) + @letters.bytes }
 
 pub fn Chick.letters_with(self, letter: Letter) -> Text {
@@ -44,6 +45,14 @@ pub fn Chick.letters_with(self, letter: Letter) -> Text {
   var letters = @letters
   letters.push(letter)
   letters
+}
+
+// The letter that a cough would bring up.
+pub fn Chick.last_letter(self) -> Letter? {
+  claim (result is none) == (@letters == "")
+  claim if result is some(letter) { @letters.bytes.last() == u8(letter) }
+
+  Letter(try @letters.bytes.last())
 }
 
 pub fn Chick.accepts(self, letter: Letter) -> Bool {
@@ -88,4 +97,12 @@ pub fn Chick.digest(edit self) {
   claim @swallowed() == old @swallowed()
 
   @meals.push(replace(edit @letters, ""))
+}
+
+pub fn Chick.cough(edit self) {
+  proved require @letters != ""
+  claim old @last_letter() is some(letter) and old @letters.bytes == @letters.bytes + [letter]
+  claim @meals == old @meals and @hunger == old @hunger
+
+  @letters.truncate(@letters.size - 1)
 }

@@ -11,7 +11,7 @@ pub table Beak | label: Str {
   dot          | "Dot"
 }
 
-pub type Move = feed(Beak) | digest(Beak) | drop
+pub type Move = feed(Beak) | digest(Beak) | cough(Beak) | drop
 pub type Ending = fledged | too_hungry(Beak) | nightfall
 
 pub type Refusal =
@@ -20,8 +20,10 @@ pub type Refusal =
   | has_flown(Beak)
   | begins_no_word(Beak)
   | not_a_word(Beak)
+  | holds_nothing(Beak)
+  | no_coughs_left
 
-// A letter that the robin has let go of. It has no eater if it was dropped.
+// A letter that the robin has let go of. It has no eater if it was dropped, or has been coughed up.
 pub data Serving { letter: Letter, eater: Beak? }
 
 pub const letters_coming = 3
@@ -32,17 +34,22 @@ pub type Game {
   pub readonly served: List<Serving>,
   pub readonly moves: List<Move>,
   chicks: [Chick; 4],
+  // A coughed letter falls later than it was served, so the grass has an order of its own.
+  fallen: List<Letter>,
 }
   // The letters are served in order, and none is skipped or served twice.
   claim @served.size <= @supply.size
   claim every i, serving in @served { serving.letter == @supply[i] }
-  // Each chick has swallowed exactly the letters that were served to it.
+  // Each chick has exactly the letters that were served to it and that it hasn't coughed up.
   claim every beak: Beak { @chicks[Int(beak)].swallowed() == served_to(@served, beak) }
+  // The grass has exactly the rest.
+  claim is_permutation(@fallen.map(letter => u8(letter)), served_to(@served, none))
   // No letter is lost or doubled: those served are just as many as those swallowed and dropped.
-  claim @served.size
-    == Beak.all.sum(beak => @chicks[Int(beak)].swallowed().size) + served_to(@served, none).size
+  claim @served.size == Beak.all.sum(beak => @chicks[Int(beak)].swallowed().size) + @fallen.size
+  // The brood never coughs more often than its weather allows.
+  claim @moves.count(move => move is :cough(_)) <= @weather.coughs
 
-// The letters that went to a chick, or that were dropped if there's no eater.
+// The letters that are in a chick, or that were dropped if there's no eater.
 spec fn served_to(served: [Serving], eater: Beak?) -> [u8] {
   served.filter(serving => serving.eater == eater).map(serving => u8(serving.letter))
 }
@@ -52,7 +59,14 @@ pub fn Game.new(weather: Weather, supply: [Letter]) -> Game {
   claim result.served.is_empty() and result.moves.is_empty()
   claim every beak: Beak { result.chick(beak).is_new() }
 
-  Game { weather, supply, served: [], moves: [], chicks: [Chick(), Chick(), Chick(), Chick()] }
+  Game {
+    weather,
+    supply,
+    served: [],
+    moves: [],
+    chicks: [Chick(), Chick(), Chick(), Chick()],
+    fallen: [],
+  }
 }
 
 pub fn Game.chick(self, beak: Beak) -> read Chick {
@@ -100,12 +114,19 @@ pub fn Game.in_sight(self) -> List<Letter> {
   if @letter() is some(letter) { [letter] + @coming() } else { [] }
 }
 
-// The player's own drops, in the order that they fell.
+// The player's own drops and coughs, in the order that they fell.
 pub fn Game.dropped(self) -> List<Letter> {
-  claim result.map(letter => u8(letter)) == served_to(@served, none)
+  claim is_permutation(result.map(letter => u8(letter)), served_to(@served, none))
   claim result.size + Beak.all.sum(beak => @chick(beak).swallowed().size) == @served.size
 
-  @served.filter(serving => serving.eater is none).map(serving => serving.letter)
+  @fallen
+}
+
+pub fn Game.coughs_left(self) -> Int {
+  claim 0 <= result <= @weather.coughs
+  claim result + @moves.count(move => move is :cough(_)) == @weather.coughs
+
+  @weather.coughs - @moves.count(move => move is :cough(_))
 }
 
 // The letters that the robin lets fall on a win. It keeps those of a lost day, which a take-back
@@ -194,6 +215,7 @@ pub fn Game.refusal(self, move: Move) -> Refusal? {
       :feed(beak) =>
         not @has_fledged(beak) and @letter() is some(letter) and @chick(beak).accepts(letter)
       :digest(beak) => not @has_fledged(beak) and @chick(beak).has_word()
+      :cough(beak) => not @has_fledged(beak) and @chick(beak).letters != "" and @coughs_left() > 0
       :drop => @letters_left() > 0
     })
 
@@ -201,21 +223,26 @@ pub fn Game.refusal(self, move: Move) -> Refusal? {
   claim match result {
     none => true
     some(:day_is_over) => @ending() is not none
-    some(:no_letter) => @letters_left() == 0 and move is not :digest(_)
-    some(:has_flown(beak)) => (move == :feed(beak) or move == :digest(beak)) and @has_fledged(beak)
+    some(:no_letter) => @letters_left() == 0 and move is :feed(_) | :drop
+    some(:has_flown(beak)) =>
+      (move == :feed(beak) or move == :digest(beak) or move == :cough(beak)) and @has_fledged(beak)
     some(:begins_no_word(beak)) =>
       move == :feed(beak) and @letter() is some(letter) and not @chick(beak).accepts(letter)
     some(:not_a_word(beak)) => move == :digest(beak) and not @chick(beak).has_word()
+    some(:holds_nothing(beak)) => move == :cough(beak) and @chick(beak).letters == ""
+    some(:no_coughs_left) => move is :cough(_) and @coughs_left() == 0
   }
 
   if @ending() is not none { return :day_is_over }
   match move {
-    :feed(beak) | :digest(beak) if @has_fledged(beak) => :has_flown(beak)
+    :feed(beak) | :digest(beak) | :cough(beak) if @has_fledged(beak) => :has_flown(beak)
     :digest(beak) => if @chick(beak).has_word() { none } else { :not_a_word(beak) }
     :feed(beak) => {
       letter = @letter() else return :no_letter
       if @chick(beak).accepts(letter) { none } else { :begins_no_word(beak) }
     }
+    :cough(beak) if @chick(beak).letters == "" => :holds_nothing(beak)
+    :cough(_) => if @coughs_left() == 0 { :no_coughs_left } else { none }
     :drop => if @letter() is none { :no_letter } else { none }
   }
 }
@@ -237,12 +264,25 @@ pub fn Game.play(edit self, move: Move) {
     follows(old self, move, self) and @moves == old @moves + [move]
   }
 
-  // A drop adds the robin's letter to the grass, and nothing else changes the player's drops.
+  // A drop adds the robin's letter to the grass, and a cough adds the chick's last. Nothing else
+  // changes the player's drops.
   claim if succeeds and move == :drop {
     old @letter() is some(letter) and @dropped() == old @dropped() + [letter]
+  } else if succeeds and move is :cough(beak) {
+    (old self).chick(beak).last_letter() is some(letter) and @dropped() == old @dropped() + [letter]
   } else {
     @dropped() == old @dropped()
   }
+
+  // A cough takes no time, and costs the brood one of its coughs. No other move does.
+  claim if move is :cough(_) {
+    @letters_left() == old @letters_left() and every beak: Beak {
+      @chick(beak).hunger == old @chick(beak).hunger
+        and @chick(beak).feathers() == old @chick(beak).feathers()
+    }
+  }
+
+  claim @coughs_left() == old @coughs_left() - if succeeds and move is :cough(_) { 1 } else { 0 }
 
   // Digesting never loses the day, so the last words can be digested in any order.
   claim if succeeds and move is :digest(_) { @ending() is none or @ending() == :fledged }
@@ -257,6 +297,7 @@ pub fn Game.play(edit self, move: Move) {
   match move {
     :feed(beak) => @serve(beak)
     :digest(beak) => @chicks[Int(beak)].digest()
+    :cough(beak) => @cough(beak)
     :drop => @serve(none)
   }
 
@@ -268,6 +309,7 @@ pub spec fn follows(before: Game, move: Move, after: Game) -> Bool {
   after.weather == before.weather and after.supply == before.supply and match move {
     :feed(beak) => is_serving(before, beak, after)
     :drop => is_serving(before, none, after)
+    :cough(beak) => is_cough(before, beak, after)
     :digest(eater) => after.served == before.served and every beak: Beak {
       (was, now) = (before.chick(beak), after.chick(beak))
       if beak == eater {
@@ -295,6 +337,24 @@ spec fn is_serving(before: Game, eater: Beak?, after: Game) -> Bool {
   }
 }
 
+// The chick loses its last letter, and the last serving that it had now has no eater.
+spec fn is_cough(before: Game, cougher: Beak, after: Game) -> Bool {
+  letter = before.chick(cougher).last_letter() else return false
+  turn = before.served.find_last_where(serving => serving.eater == cougher) else return false
+  after.served
+      == before.served[..turn] + [Serving { letter, eater: none }] + before.served[turn + 1..]
+    and every beak: Beak {
+      (was, now) = (before.chick(beak), after.chick(beak))
+      if beak == cougher {
+        now.letters.bytes + [letter] == was.letters.bytes
+          and now.meals == was.meals
+          and now.hunger == was.hunger
+      } else {
+        now == was
+      }
+    }
+}
+
 fn Game.serve(edit self, eater: Beak?) {
   proved require @letter() is some(letter)
     and (eater is not some(beak) or @chick(beak).accepts(letter))
@@ -302,6 +362,8 @@ fn Game.serve(edit self, eater: Beak?) {
   claim never panics
   claim terminates
   claim is_serving(old self, eater, self)
+  claim @fallen
+    == if eater is none { old @fallen + [@supply[old @served.size]] } else { old @fallen }
   claim @weather == old @weather and @supply == old @supply and @moves == old @moves
   claim every beak: Beak {
     if beak != eater and old @has_fledged(beak) { @chick(beak) == old @chick(beak) }
@@ -318,6 +380,22 @@ fn Game.serve(edit self, eater: Beak?) {
   }
 
   @served.push(Serving { letter, eater })
+  if eater is none { @fallen.push(letter) }
+}
+
+fn Game.cough(edit self, beak: Beak) {
+  proved require @chick(beak).letters != ""
+  claim never panics
+  claim terminates
+  claim is_cough(old self, beak, self)
+  claim (old self).chick(beak).last_letter() is some(letter) and @fallen == old @fallen + [letter]
+  claim @weather == old @weather and @supply == old @supply and @moves == old @moves
+
+  turn = @served.find_last_where(serving => serving.eater == beak)
+    else panic("a chick holds a letter that wasn't served")
+  @chicks[Int(beak)].cough()
+  @served[turn].eater = none
+  @fallen.push(@served[turn].letter)
 }
 
 // The player is never stuck: until the day ends, there's a move to make.

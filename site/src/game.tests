@@ -104,3 +104,50 @@ test "the brood succeeds only when the fourth chick fledges, even after the last
 test "night falls when the letters run out and a chick can't fledge" {
   expect feed_in_turn(["beetle", "spider", "cherry", "cricke"]).ending() == :nightfall
 }
+
+test "a coughed letter falls after the drops, blanks its own serving, and takes no time" {
+  var game = start("anqtworm")
+  game.feed(:pip, 2)
+  game.drop(1)
+  game.feed(:tuck, 1)
+  game.play(:cough(:pip))
+  expect game.chick(:pip).letters == "a" and game.dropped().as_str() == "qn"
+  expect game.served.map(serving => serving.eater) == [some(Beak.pip), none, none, some(Beak.tuck)]
+  expect game.in_sight().as_str() == "worm" and game.coughs_left() == 5
+  expect Beak.all.map(beak => game.strength(beak)) == [18, 20, 16, 16]
+}
+
+test "a cough never brings up a digested word" {
+  var game = start("antbantlerx")
+  game.feed(:pip, 3)
+  game.play(:digest(:pip))
+  game.feed(:pip, 1)
+  game.play(:cough(:pip))
+  expect game.play(:cough(:pip)) fails Refusal.holds_nothing(:pip)
+  expect game.chick(:pip).meals == ["ant"] and game.dropped().as_str() == "b"
+
+  game.feed(:tuck, 6)
+  game.play(:digest(:tuck))
+  expect game.play(:cough(:tuck)) fails Refusal.has_flown(:tuck)
+}
+
+test "the brood shares 6 coughs in sunny weather, 4 in breezy and 3 in stormy" {
+  for (weather, limit) in [(Weather.sunny, 6), (Weather.breezy, 4), (Weather.stormy, 3)] {
+    var game = start("a".repeat(40), weather: weather)
+    for i in 0..limit {
+      game.feed(Beak.all[i % 4], 1)
+      game.play(:cough(Beak.all[i % 4]))
+    }
+
+    game.feed(:dot, 1)
+    expect game.play(:cough(:dot)) fails Refusal.no_coughs_left
+    expect game.play(:cough(:pip)) fails Refusal.holds_nothing(:pip)
+  }
+}
+
+test "no chick coughs once the day is over" {
+  var game = start("a".repeat(40))
+  game.feed(:pip, 1)
+  game.drop(19)
+  expect game.play(:cough(:pip)) fails Refusal.day_is_over
+}

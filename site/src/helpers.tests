@@ -28,7 +28,8 @@ pub fn resume(moves: Str) -> BrowserTab {
   tab
 }
 
-// Presses keys. 1 to 4 feed a chick, q, w, e and r digest, d drops and z takes back.
+// Presses keys. 1 to 4 feed a chick, q, w, e and r digest, x, c, v and b cough, d drops and z takes
+// back.
 pub fn play(tab: BrowserTab, keys: Str) {
   for key in keys.chars { tab.press("{key}") }
 }

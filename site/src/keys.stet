@@ -1,4 +1,4 @@
-// The keyboard. Each chick's two keys are one above the other.
+// The keyboard. Each chick's keys are in the same order as the chicks, a row for each move.
 import widgets/shortcuts { Command, Keys }
 import ./game { Beak, Move }
 
@@ -16,6 +16,13 @@ pub table digest_key(beak: Beak) -> Keys {
   :dot  => "r"
 }
 
+pub table cough_key(beak: Beak) -> Keys {
+  :pip  => "x"
+  :tuck => "c"
+  :moss => "v"
+  :dot  => "b"
+}
+
 pub const drop_key: Keys = "d"
 pub const take_back_key: Keys = "z"
 
@@ -30,6 +37,7 @@ pub fn commands() -> List<Command<Action>> {
     + Beak.all.map(
       beak => command(:play(:digest(beak)), "Digest for {beak.label}", digest_key(beak))
     )
+    + Beak.all.map(beak => command(:play(:cough(beak)), "Cough for {beak.label}", cough_key(beak)))
     + [
       command(:play(:drop), "Drop the letter", drop_key),
       command(:take_back, "Take back a move", take_back_key),

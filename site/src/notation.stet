@@ -11,6 +11,10 @@ table symbol(move: Move) -> Ascii {
   :digest(:tuck) => 'w'
   :digest(:moss) => 'e'
   :digest(:dot)  => 'r'
+  :cough(:pip)   => 'x'
+  :cough(:tuck)  => 'c'
+  :cough(:moss)  => 'v'
+  :cough(:dot)   => 'b'
   :drop          => 'd'
 }
 
@@ -23,6 +27,10 @@ table move_of(symbol: u8) -> Move? {
   'w'  => :digest(:tuck)
   'e'  => :digest(:moss)
   'r'  => :digest(:dot)
+  'x'  => :cough(:pip)
+  'c'  => :cough(:tuck)
+  'v'  => :cough(:moss)
+  'b'  => :cough(:dot)
   'd'  => :drop
   else => none
 }

@@ -32,6 +32,11 @@ fn song_for(game: Game) -> List<Chirp> {
   match move {
     :feed(beak) => rising_song(1100.0 + 120.0 * F64(Int(beak) + game.chick(beak).letters.size), 1)
     :digest(beak) => rising_song(1200.0, if game.has_fledged(beak) { 7 } else { 3 })
+    :cough(_) => [
+      Chirp { from: 300.0, to: 520.0 },
+      Chirp { from: 340.0, to: 760.0 },
+      Chirp { from: 700.0, to: 220.0 },
+    ]
     :drop => [Chirp { from: 620.0, to: 260.0 }]
   }
 }

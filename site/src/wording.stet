@@ -30,6 +30,7 @@ pub fn report(game: Game) -> Text {
   news = match move {
     :feed(beak) => meal_report(game, beak)
     :digest(beak) => digestion_report(game, beak)
+    :cough(beak) => cough_report(game, beak)
     :drop => "{in_capitals(game.dropped().last_items(1))} fell to the grass."
   }
 
@@ -70,6 +71,11 @@ fn digestion_report(game: Game, beak: Beak) -> Text {
   } else {
     "{beak.label} digested {word}."
   }
+}
+
+fn cough_report(game: Game, beak: Beak) -> Text {
+  news = "{beak.label} coughed up {in_capitals(game.dropped().last_items(1))}."
+  if game.chick(beak).has_word() { "{news} {meal_report(game, beak)}" } else { news }
 }
 
 pub fn is_in_danger(game: Game, beak: Beak) -> Bool {
@@ -149,6 +155,8 @@ pub fn refusal_report(game: Game, refusal: Refusal) -> Text {
         "{letters} isn't a listed word yet."
       }
     }
+    :holds_nothing(beak) => "{beak.label} holds nothing to cough up."
+    :no_coughs_left => "The brood has no coughs left."
   }
 }
 
@@ -181,7 +189,7 @@ table square(eater: Beak?) -> Str {
   none        => "⬛"
 }
 
-// A square for each letter, in the color of the chick that swallowed it.
+// A square for each letter, in the color of the chick that kept it down.
 pub fn result_to_share(nest: Nest, game: Game, star_count: Int) -> Text {
   var text = "Four Hungry Beaks, {nest.date}, {nest.weather.label} {star_row(star_count)}"
   for row in game.served.chunks(12) {
