@@ -57,8 +57,10 @@ h1 { margin: 0 auto 0 0; font-size: clamp(1rem, 4.6vw, 1.6rem); white-space: now
 
 .controls { display: flex; align-items: center; gap: 8px; padding-inline: 4px }
 
-.tally { display: flex; flex-wrap: wrap; gap: 0 16px; margin: 0 auto 0 0; color: #c5d8bd; font-size: 0.85rem }
-.tally b { color: var(--cream); font-size: 1.05rem; font-variant-numeric: tabular-nums }
+.counts { display: flex; flex-wrap: wrap; gap: 0 16px; margin-right: auto; color: #c5d8bd; font-size: 0.85rem; white-space: nowrap }
+.tally { display: contents }
+.coughs { margin: 0 }
+.counts b { color: var(--cream); font-size: 1.05rem; font-variant-numeric: tabular-nums }
 
 :is(.controls, main > header) button {
   height: 40px;
@@ -107,5 +109,6 @@ dialog.modal { display: grid; gap: 12px; width: min(560px, 100vw - 16px); paddin
 
 @media (width < 720px) {
   .message { min-height: 2.5em; font-size: 0.88rem }
-  .tally { flex-direction: column; line-height: 1.2 }
+  .counts { flex-direction: column; font-size: 0.72rem; line-height: 14px }
+  .counts b { font-size: 0.8rem; line-height: 1 }
 }

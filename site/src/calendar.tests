@@ -12,8 +12,9 @@ test "each weather and date has its own game, and a reload stays with the chosen
   tab.click(css(".nest"))
   expect tab.texts(css(".day")).first_items(2) == ["Today begun", "Feb 28 ☆☆☆"]
   tab.click(role(:tab, "Stormy"))
-  expect tab.texts(css(".terms"))
-    == ["Each chick needs 6 feathers, and must be fed within every 12 letters."]
+  expect tab.texts(css(".terms")) == [
+    "Each chick needs 6 feathers, and must be fed within every 12 letters. The brood shares 3 coughs.",
+  ]
   tab.click("Today, 0 stars")
   play(tab, "4")
   tab.reload()
@@ -30,10 +31,13 @@ test "each weather and date has its own game, and a reload stays with the chosen
 test "the calendar gives each weather's terms" {
   tab = open_game()
   tab.click(css(".nest"))
-  for (weather, feathers, letters) in [("Sunny", 4, 20), ("Breezy", 5, 16), ("Stormy", 6, 12)] {
+  for (weather, feathers, letters, coughs) in [
+    ("Sunny", 4, 20, 6), ("Breezy", 5, 16, 4), ("Stormy", 6, 12, 3),
+  ] {
     tab.click(role(:tab, weather))
-    expect tab.texts(css(".terms"))
-      == ["Each chick needs {feathers} feathers, and must be fed within every {letters} letters."]
+    expect tab.texts(css(".terms")) == [
+      "Each chick needs {feathers} feathers, and must be fed within every {letters} letters. The brood shares {coughs} coughs.",
+    ]
   }
 }
 

@@ -57,10 +57,10 @@ h2 { font-size: 1.2rem; line-height: 1.2 }
 .idea b { color: #b3400c }
 .more { color: #6b5a48; font-size: 0.7rem; line-height: 1.3; text-decoration: underline }
 
-.moves { display: flex; gap: 5px; margin-top: auto }
+.moves { display: grid; grid-template-columns: 44fr 56fr; gap: 5px; margin-top: auto }
 
 .moves button {
-  flex: 1 1 auto;
+  min-width: 0;
   height: 40px;
   padding: 0;
   border: 0;
@@ -73,8 +73,8 @@ h2 { font-size: 1.2rem; line-height: 1.2 }
   white-space: nowrap;
 }
 
-.moves .feed { width: 44% }
-.moves .digest { width: 56%; background: #c4501b; color: #fff }
+.moves .digest { background: #c4501b; color: #fff }
+.moves .cough { grid-column: 1 / -1; height: 32px; background: #e6dcc6 }
 .moves button:hover { filter: brightness(1.06) }
 
 .moves button[aria-disabled="true"] {
@@ -91,11 +91,12 @@ h2 { font-size: 1.2rem; line-height: 1.2 }
 
 @media (width < 720px) {
   .chick { gap: 4px; padding: 4px 3px 3px }
-  .heading, .strength, .moves { flex-direction: column; gap: 3px }
+  .heading, .strength { flex-direction: column; gap: 3px }
   h2 { font-size: 1.05rem }
   .feathers :global(svg) { width: min(17px, 3.2vw); height: 17px }
   .strength { font-size: min(0.72rem, 2.8vw) }
   .bar { flex: none; width: 100%; height: 6px }
-  .moves .feed, .moves .digest { width: auto; font-size: min(0.9rem, 3.4vw) }
+  .moves { grid-template-columns: 100%; gap: 3px }
+  .moves button { font-size: min(0.9rem, 3.4vw) }
   .flown strong { font-size: 1rem }
 }

@@ -85,6 +85,7 @@ view Idea(word: Str, next: Int) {
 // A button for a move that's refused can still be pressed, so that the page can say why.
 view Buttons(game: Game, beak: Beak, on.move: Move) {
   feathers = game.chick(beak).feathers_on_offer()
+  cough = if game.chick(beak).last_letter() is some(letter) { "Cough {capital(letter)}" } else { "Cough" }
 
   <div class="moves">
     <button
@@ -106,6 +107,15 @@ view Buttons(game: Game, beak: Beak, on.move: Move) {
         if feathers > 0 { "Digest +{feathers}" } else { "Digest" }
       </span>
       <kbd>{keys.digest_key(beak)}</kbd>
+    </button>
+    <button
+      class="cough"
+      aria-label="{cough} for {beak.label}"
+      aria-disabled={not game.allows(:cough(beak))}
+      on.click={on.move(:cough(beak))}
+    >
+      <span>{cough}</span>
+      <kbd>{keys.cough_key(beak)}</kbd>
     </button>
   </div>
 }

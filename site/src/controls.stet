@@ -18,12 +18,17 @@ pub view Controls() {
   game = session.game
 
   <div class="controls">
-    <p class="tally">
-      <span>
-        <b>{game.letters_left()}</b>{if game.is_won() { " to spare" } else { " left today" }}
-      </span>
-      <span><b>{game.dropped().size}</b>" dropped"</span>
-    </p>
+    <div class="counts">
+      <p class="tally">
+        <span>
+          <b>{game.letters_left()}</b>{if game.is_won() { " to spare" } else { " left today" }}
+        </span>
+        <span><b>{game.dropped().size}</b>" dropped"</span>
+      </p>
+      <p class="coughs">
+        <b>{game.coughs_left()}</b>{if game.coughs_left() == 1 { " cough left" } else { " coughs left" }}
+      </p>
+    </div>
     if session.is_watching {
       <span class="wide-only">"The robin's plan"</span>
       <button autofocus on.click={session.stop_watching()}>"Back to my game"</button>

@@ -4,6 +4,7 @@ import ./chick { feathers_from }
 import ./journal { thrifty_drops }
 import ./keys
 import ./modal { Modal }
+import ./weather { Weather }
 
 pub view Help(on.close) {
   <Modal title="How to play" on.close={on.close()}>
@@ -25,6 +26,10 @@ pub view Help(on.close) {
         "Every letter that a chick doesn't get makes it hungrier. If its bar empties, the day is lost."
       </li>
       <li><b>"Drop. "</b>"If a letter is no use, let it fall to the grass."</li>
+      <li>
+        <b>"Cough. "</b>
+        "A stuck chick can cough up the last letter that it holds. That takes no time, but counts as a drop. The brood shares {Weather.sunny.coughs} coughs on a sunny day, {Weather.breezy.coughs} on a breezy one and {Weather.stormy.coughs} on a stormy one."
+      </li>
     </ol>
     <p>
       "Winning earns a star. Earn two more by dropping {thrifty_drops} letters or fewer, and by taking nothing back. Every day can be won, since its letters are real words shuffled together."

@@ -40,5 +40,7 @@ pub fn words(tab: BrowserTab) -> List<Text> { tab.texts(css(".chick .letters")) 
 
 pub fn tally(tab: BrowserTab) -> Text { tab.texts(css(".tally span")).join(", ") }
 
+pub fn coughs(tab: BrowserTab) -> Text { tab.texts(css(".coughs")).join("") }
+
 // A short stand-in for lines that are too many to write out.
 pub fn fingerprint(lines: [Text]) -> Text { codec.hex(sha256.sha256(lines.join("\n"))[..8]) }

@@ -201,5 +201,5 @@ pub fn result_to_share(nest: Nest, game: Game, star_count: Int) -> Text {
 }
 
 pub fn terms(weather: Weather) -> Text {
-  "Each chick needs {weather.feathers_to_fledge} feathers, and must be fed within every {weather.patience} letters."
+  "Each chick needs {weather.feathers_to_fledge} feathers, and must be fed within every {weather.patience} letters. The brood shares {weather.coughs} coughs."
 }
