@@ -1,6 +1,6 @@
 // Coughing, as the player sees it on the page.
 import test_tabs { css }
-import ./helpers { coughs, message, open_game, play, resume, tally, words }
+import ./helpers { coughs, message, open_game, play, resume, tally, win_with_a_cough, words }
 
 with test_tabs
 
@@ -62,8 +62,6 @@ test "the coughs run out, and starting again restores them all" {
   tab.click("Yes, start again")
   expect coughs(tab) == "6 coughs left"
 }
-
-const win_with_a_cough = "313132242311q3e22w44r412444r33312333e422w14141bqd4r"
 
 test "a coughed letter counts as dropped, and its own square turns black" {
   set_time_limit(120s)

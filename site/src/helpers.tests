@@ -17,6 +17,9 @@ pub fn open_game() -> BrowserTab {
 // heron.
 pub const winning_moves = "313132242311q3e22w44r412444r33312333e422w14141q44r"
 
+// Here Dot coughs up the R of HER, and fledges on HEN.
+pub const win_with_a_cough = "313132242311q3e22w44r412444r33312333e422w14141bqd4r"
+
 // These fledge Tuck and Dot, drop 58 letters, and leave one to come.
 pub const moves_until_dusk = "dddddd4321ddddd32d4dd1dd3ed24d1qd3dd421dd3dd21dd3dd4dd23ew1qdd4r"
   + "dd31ddddd3d1ddddddddd3d1qdddddd1d"

@@ -34,6 +34,8 @@ pub fn Layout.seat(self, beak: Beak) -> Point {
   Point { x: @middle() + (F64(Int(beak)) - 1.5) * @column * 0.96, y: @rim() - 28.0 }
 }
 
+pub fn Layout.beak_tip(self, beak: Beak) -> Point { @seat(beak).moved(0.0, -10.0) }
+
 pub fn Layout.bubble(self, beak: Beak) -> Point { @seat(beak).moved(0.0, -118.0) }
 
 // Place 0 is the robin's letter, and the coming ones hang in places 1 to 3. A letter is between two

@@ -1,7 +1,7 @@
 // What's in motion. The game changes at once, and this catches up with it a frame at a time. It
 // learns of a move only by comparing, so no move has to wait for an animation.
 import ../chick { Letter }
-import ../game { Beak, Game, Serving, letters_coming }
+import ../game { Beak, Game, Move, Serving, letters_coming }
 import ./geometry { Point, blend, smooth }
 import ./layout { Layout }
 
@@ -11,9 +11,12 @@ const spilling_seconds = 0.8
 const flight_seconds = 1.8
 pub const digesting_seconds = 1.1
 
-// A letter on its way down, to a beak or to its place in the grass. `turn` is how many of the day's
-// letters came before it. Its age is negative while it waits to fall.
-pub data Toss { letter: Letter, turn: Int, from: Point, target: Target, age: F64 = 0.0 }
+// A letter on its way down, to a beak or to its place in the grass. Its age is negative while it
+// waits to fall.
+pub data Toss { letter: Letter, source: Source, from: Point, target: Target, age: F64 = 0.0 }
+
+// `turn` is how many of the day's letters came before this one.
+pub type Source = supply(turn: Int) | cough(Beak)
 pub type Target = beak(Beak) | grass(Int)
 
 pub fn Toss.progress(self) -> F64 {
@@ -23,14 +26,15 @@ pub fn Toss.progress(self) -> F64 {
 // A move can be taken back and another made between two frames, which leaves the count the same.
 fn Toss.belongs_to(self, game: Game) -> Bool {
   match @target {
-    :beak(beak) => game.served.get(@turn) == Serving { letter: @letter, eater: beak }
+    :beak(beak) => @source is :supply(turn)
+      and game.served.get(turn) == Serving { letter: @letter, eater: beak }
     :grass(index) => game.in_grass().get(index) == @letter
   }
 }
 
 pub fn Toss.position(self, layout: Layout) -> Point {
   match @target {
-    :beak(beak) => @from.toward(layout.seat(beak).moved(0.0, -10.0), smooth(@progress()))
+    :beak(beak) => @from.toward(layout.beak_tip(beak), smooth(@progress()))
     :grass(index) => {
       to = layout.litter(index)
       Point { x: blend(@from.x, to.x, @progress()), y: blend(@from.y, to.y, @progress().powi(2)) }
@@ -54,15 +58,17 @@ fn eased(value: F64, goal: F64, rate: F64, seconds: F64) -> F64 {
   blend(goal, value, (-rate * seconds).exp())
 }
 
-fn Pose.advance(edit self, game: Game, beak: Beak, is_being_fed: Bool, seconds: F64) {
+fn Pose.advance(edit self, game: Game, beak: Beak, tosses: [Toss], seconds: F64) {
+  is_being_fed = tosses.any(toss => toss.target == :beak(beak))
+  is_coughing = tosses.any(toss => toss.source == :cough(beak) and toss.progress() < 0.5)
   chick = game.chick(beak)
   has_fledged = game.has_fledged(beak)
   growth = min(F64(chick.feathers()) / F64(game.weather.feathers_to_fledge), 1.0)
   hunger = if has_fledged { 0.0 } else { F64(chick.hunger) / F64(game.weather.patience) }
   @growth = eased(@growth, growth, 5.0, seconds)
   @worry = eased(@worry, smooth(1.6 * hunger - 0.6), 5.0, seconds)
-  @gape =
-    eased(@gape, if is_being_fed or game.allows(:feed(beak)) { 1.0 } else { 0.0 }, 16.0, seconds)
+  is_open = is_being_fed or is_coughing or game.allows(:feed(beak))
+  @gape = eased(@gape, if is_open { 1.0 } else { 0.0 }, 16.0, seconds)
   @flight =
     (@flight + (if has_fledged { 1.0 } else { -3.0 }) * seconds / flight_seconds).clamp(0.0, 1.0)
   @since_gulp = if is_being_fed { 0.0 } else { @since_gulp + seconds }
@@ -73,6 +79,7 @@ fn Pose.advance(edit self, game: Game, beak: Beak, is_being_fed: Bool, seconds: 
 pub data Motion {
   hour: F64 = 0.0,
   served_count: Int = 0,
+  drop_count: Int = 0,
   is_won: Bool = false,
   // How many places the waiting letters still have to slide along.
   slide: F64 = 0.0,
@@ -90,15 +97,13 @@ pub fn Motion.advance(edit self, game: Game, layout: Layout, held: Point?, secon
     if toss.target is :grass(i) { game.in_grass().get(i) == toss.letter }
   }
 
+  @notice_coughs(game, layout)
   @notice_servings(game, layout)
   if game.is_won() and not @is_won { @spill_leftovers(game, layout) }
   @is_won = game.is_won()
   for edit toss in @tosses { toss.age += seconds }
   @tosses.retain(toss => toss.progress() < 1.0 and toss.belongs_to(game))
-  for beak in Beak.all {
-    is_being_fed = @tosses.any(toss => toss.target == :beak(beak))
-    @poses[Int(beak)].advance(game, beak, is_being_fed, seconds)
-  }
+  for beak in Beak.all { @poses[Int(beak)].advance(game, beak, @tosses, seconds) }
 
   @hour =
     eased(@hour, F64(game.served.size) / F64(game.served.size + game.letters_left()), 3.0, seconds)
@@ -106,19 +111,49 @@ pub fn Motion.advance(edit self, game: Game, layout: Layout, held: Point?, secon
   @move_robin(layout, held, seconds)
 }
 
+// The move that sent each of the player's drops to the grass.
+fn falls(game: Game) -> List<Move> { game.moves.filter(move => move is :drop | :cough(_)) }
+
+fn Motion.notice_coughs(edit self, game: Game, layout: Layout) {
+  dropped = game.dropped()
+  for place in @drop_count..dropped.size {
+    if falls(game)[place] is :cough(beak) {
+      @tosses.push(Toss {
+        letter: dropped[place],
+        source: :cough(beak),
+        from: layout.beak_tip(beak),
+        target: :grass(place),
+      })
+    }
+  }
+
+  @drop_count = dropped.size
+}
+
 fn Motion.notice_servings(edit self, game: Game, layout: Layout) {
   change = game.served.size - @served_count
   if change == 0 { return }
   @served_count = game.served.size
   if change == 1 and game.served.last() is some(serving) {
-    target: Target = if serving.eater is some(beak) {
+    // A cough may have come since the serving, and may even have brought this letter up again.
+    target: Target = if game.moves.last_where(move => move is :feed(_) | :drop)
+        is some(:feed(beak)) {
       :beak(beak)
     } else {
-      :grass(game.dropped().size - 1)
+      :grass(
+        falls(game).find_last_where(move => move == :drop)
+          else panic("a letter was served by no move")
+      )
     }
 
     from = layout.queue(0.0).moved(@letter_offset.x, @letter_offset.y)
-    @tosses.push(Toss { letter: serving.letter, turn: game.served.size - 1, from, target })
+    @tosses.push(Toss {
+      letter: serving.letter,
+      source: :supply(game.served.size - 1),
+      from,
+      target,
+    })
+
     @letter_offset = Point { x: 0.0, y: 0.0 }
     @slide = 1.0
   } else {
@@ -139,7 +174,13 @@ fn Motion.spill_leftovers(edit self, game: Game, layout: Layout) {
     }
 
     age = -spilling_seconds * F64(i) / F64(leftovers.size)
-    @tosses.push(Toss { letter, turn: game.served.size + i, from, target: :grass(place), age })
+    @tosses.push(Toss {
+      letter,
+      source: :supply(game.served.size + i),
+      from,
+      target: :grass(place),
+      age,
+    })
   }
 }
 

@@ -82,7 +82,52 @@ test "starting again takes the leftovers out of the air" {
   expect motion.tosses.is_empty()
 }
 
-type Step = drop | feed(Beak) | take_back | frame
+test "a coughed letter falls from its chick's open beak to the next free place in the grass" {
+  day = Day(1, :sunny)
+  var game = day.after([:feed(:moss), :drop]), motion = Motion {}
+  motion.run(game, 60)
+  letter = game.chick(:moss).last_letter()
+  game.play(:cough(:moss))
+  motion.run(game, 1)
+  [toss] = motion.tosses else panic("one letter should be falling")
+  expect toss.letter == letter and toss.target == :grass(1)
+  expect toss.position(scene).distance_to(scene.seat(:moss)) < 20.0 and motion.slide < 0.01
+  motion.run(game, 15)
+  expect motion.poses[Int(Beak.moss)].gape > 0.9
+  motion.run(game, 45)
+  expect motion.tosses.is_empty()
+}
+
+test "a coughed letter that's taken back in the air disappears" {
+  day = Day(1, :sunny)
+  var motion = Motion {}
+  motion.run(day.after([:feed(:pip)]), 60)
+  motion.run(day.after([:feed(:pip), :cough(:pip)]), 5)
+  motion.run(day.after([:feed(:pip)]), 1)
+  expect motion.tosses.is_empty()
+}
+
+test "a cough and a serving between two frames each fall from the right place" {
+  day = Day(1, :sunny)
+  for (moves, expected) in [
+    (
+      [Move.drop, Move.cough(:pip)],
+      [(Source.cough(:pip), Target.grass(1)), (Source.supply(1), Target.grass(0))].list(),
+    ),
+    (
+      [Move.cough(:pip), Move.drop],
+      [(Source.cough(:pip), Target.grass(0)), (Source.supply(1), Target.grass(1))].list(),
+    ),
+    ([Move.feed(:dot), Move.cough(:dot)], [(Source.cough(:dot), Target.grass(0))].list()),
+  ] {
+    var motion = Motion {}
+    motion.run(day.after([:feed(:pip)]), 60)
+    motion.run(day.after([Move.feed(:pip)] + moves), 1)
+    expect motion.tosses.map(toss => (toss.source, toss.target)) == expected
+  }
+}
+
+type Step = drop | feed(Beak) | cough(Beak) | take_back | frame
 
 test "whatever happens between frames, only dropped letters fall, and they land within a second" (
   steps: List<Step>,
@@ -93,6 +138,7 @@ test "whatever happens between frames, only dropped letters fall, and they land 
     match step {
       :drop => game = day.after(game.moves + [Move.drop])
       :feed(beak) => game = day.after(game.moves + [Move.feed(beak)])
+      :cough(beak) => game = day.after(game.moves + [Move.cough(beak)])
       :take_back => game = day.after(game.moves[..max(game.moves.size - 1, 0)])
       :frame => {
         motion.run(game, 1)

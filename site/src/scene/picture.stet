@@ -16,6 +16,7 @@ import ./tree
 
 const held_size = 1.1
 const coming_size = 0.76
+const coughed_size = 0.6
 const litter_size = 0.39
 
 // `aim` is the chick that the pointer is on, and `refusing` is one that's shaking its head.
@@ -143,8 +144,12 @@ fn Picture.draw_tosses(self, pen: Pen) {
 
   for toss in @motion.tosses {
     progress = toss.progress()
-    is_leftover = toss.turn >= @game.served.size
-    first_size = if toss.turn > @game.served.size { coming_size } else { held_size }
+    is_leftover = toss.source is :supply(turn) and turn >= @game.served.size
+    first_size = match toss.source {
+      :supply(turn) => if turn > @game.served.size { coming_size } else { held_size }
+      :cough(_) => coughed_size
+    }
+
     (size, angle) = match toss.target {
       :beak(_) => (held_size * (1.0 - 0.85 * progress.powi(2)), 0.0)
       :grass(i) => (blend(first_size, litter_size, progress), (litter_angle(i) - tau) * progress)

@@ -1,5 +1,5 @@
 import test_tabs { wait }
-import ../helpers { moves_until_dusk, play, winning_moves }
+import ../helpers { moves_until_dusk, play, win_with_a_cough, winning_moves }
 import ./reading { Reader, sunny_game }
 
 with test_tabs
@@ -83,6 +83,31 @@ test "leftovers lie after the player's own drops and are paler, and a lost day h
   expect grass(reader, 16) == "KATIRCRBRABALMIA" and shades(reader, 16) == "#".repeat(16)
   expect not reader.has_pale_tile(reader.layout().litter(16), litter_size)
     and in_sight(reader) == "ONDH"
+}
+
+test "a coughed letter is seen at the beak, and is then read in the grass in the order of falling" {
+  set_time_limit(180s)
+  reader = Reader()
+  reader.show(sunny_game("3131d"))
+  beak = reader.layout().beak_tip(:pip)
+  expect not reader.has_tile(beak, coughed_size)
+  reader.tab.set_frame_rate(60)
+  wait(500ms)
+  play(reader.tab, "x")
+  wait(20ms)
+  expect reader.has_tile(beak, 0.8 * coughed_size)
+  reader.tab.set_frame_rate(2)
+  wait(1s)
+  expect grass(reader, 2) == "OE"
+    and shades(reader, 2) == "##"
+    and not reader.has_tile(beak, coughed_size)
+  play(reader.tab, "z")
+  wait(1s)
+  expect grass(reader, 1) == "O" and not reader.has_tile(reader.layout().litter(1), litter_size)
+
+  reader.show(sunny_game(win_with_a_cough))
+  wait(1s)
+  expect grass(reader, 52) == "RO" + leftovers and shades(reader, 4) == "##.."
 }
 
 test "the robin's letter and the next three can be read, up to the day's last" {
