@@ -75,6 +75,7 @@ h2 { font-size: 1.2rem; line-height: 1.2 }
 
 .moves .digest { background: #c4501b; color: #fff }
 .moves .cough { grid-column: 1 / -1; height: 32px; background: #e6dcc6 }
+.moves .advised { background: #a81f0f; box-shadow: 0 0 0 2px #ffcf3f; color: #fff }
 .moves button:hover { filter: brightness(1.06) }
 
 .moves button[aria-disabled="true"] {

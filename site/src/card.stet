@@ -4,7 +4,7 @@ import ./game { Beak, Game, Move }
 import ./hints
 import ./keys
 import ./lexicon { listed }
-import ./wording { capital, is_in_danger }
+import ./wording { capital, is_in_danger, should_cough }
 
 pub view Card(game: Game, beak: Beak, on.move: Move, on.look_up) {
   chick = game.chick(beak)
@@ -110,6 +110,7 @@ view Buttons(game: Game, beak: Beak, on.move: Move) {
     </button>
     <button
       class="cough"
+      class.advised={should_cough(game, beak)}
       aria-label="{cough} for {beak.label}"
       aria-disabled={not game.allows(:cough(beak))}
       on.click={on.move(:cough(beak))}

@@ -106,3 +106,12 @@ pub fn Chick.cough(edit self) {
 
   @letters.truncate(@letters.size - 1)
 }
+
+// The chick as it would be after this many coughs.
+pub fn Chick.after_coughs(self, count: Int) -> Chick {
+  proved require 0 <= count <= @letters.size
+  claim result.letters == @letters[..@letters.size - count]
+  claim result.meals == @meals and result.hunger == @hunger
+
+  Chick { ..self, letters: @letters[..@letters.size - count] }
+}

@@ -80,6 +80,37 @@ test "taking back a cough costs a star, like any other move" {
   expect tab.texts(css(".stars .earned")) == ["Earned: Fledge all four", "Earned: Drop 8 or fewer"]
 }
 
+// These leave no letters, and Dot alone in the nest with HERALDE.
+const moves_until_heralde = "313132242311q3e22w44r412444r33312333e422w14141q"
+  + [11, 14, 7, 12, 4].map(drops => "d".repeat(drops)).join("4")
+
+test "a game that was saved at nightfall reopens, and a cough wins it" {
+  tab = resume(moves_until_heralde)
+  expect words(tab) == ["HERALDE"] and message(tab) == "T fell to the grass. Dot must cough once."
+  expect tab.texts(css(".advised span")) == ["Cough E"]
+  play(tab, "r")
+  expect message(tab) == "HERALDE isn't a listed word yet. Dot must cough once."
+  play(tab, "b")
+  expect message(tab) == "Dot coughed up E. HERALD is enough for Dot to fledge. Digest it!"
+  expect tab.count(css(".advised")) == 0
+  play(tab, "r")
+  expect tab.count(css(".stars .earned")) == 2 and tally(tab) == "0 to spare, 49 dropped"
+}
+
+test "after the last letter, night falls on the cough that goes too far" {
+  tab = resume(moves_until_heralde)
+  play(tab, "bb")
+  expect message(tab) == "Dot coughed up D. Dot must cough twice."
+  play(tab, "bb")
+  expect words(tab) == ["HER"] and tab.count(css(".outcome")) == 0
+  play(tab, "b")
+  expect tab.texts(css(".outcome h2")) == ["Night fell on the nest."]
+  play(tab, "b")
+  expect message(tab) == "The day is over." and coughs(tab) == "1 cough left"
+  play(tab, "z")
+  expect words(tab) == ["HER"]
+}
+
 test "the help explains coughing, with each weather's number and the keys" {
   tab = open_game()
   tab.click("How to play")

@@ -60,7 +60,14 @@ fn wins_in_30_days(weather: Weather) -> Int {
   var wins = 0
   for seed in 0..30 {
     var game = Day(seed, weather).start()
-    while game.ending() is none { game = after(game, best_turn(game)) }
+    while game.ending() is none {
+      next = after(game, best_turn(game))
+
+      // This player never coughs, so it gives up if only a cough could go on.
+      if next.moves.size == game.moves.size { break }
+      game = next
+    }
+
     if game.ending() == :fledged { wins += 1 }
   }
 

@@ -165,6 +165,52 @@ pub fn Game.is_grown(self, beak: Beak) -> Bool {
   @chick(beak).feathers() + @chick(beak).feathers_on_offer() >= @weather.feathers_to_fledge
 }
 
+// The fewest coughs after which the chick is grown, or none if no number would do.
+pub fn Game.coughs_to_fledge(self, beak: Beak) -> Int? {
+  claim never panics
+  claim terminates
+  claim if result is some(count) { could_fledge(@chick(beak), count, @weather) }
+  claim every count in 0..(result else @chick(beak).letters.size + 1) {
+    not could_fledge(@chick(beak), count, @weather)
+  }
+
+  chick = @chick(beak)
+  for count in 0..=chick.letters.size {
+    feathers = chick.feathers() + chick.after_coughs(count).feathers_on_offer()
+    if feathers >= @weather.feathers_to_fledge { return count }
+  }
+
+  none
+}
+
+// Whether the chick would have enough feathers, if it coughed this often and digested the rest.
+pub spec fn could_fledge(chick: Chick, coughs: Int, weather: Weather) -> Bool {
+  if not (0 <= coughs <= chick.letters.size) { return false }
+  rest = chick.letters[..chick.letters.size - coughs]
+  last_meal = if listed.words.has(rest) { rest.size - 2 } else { 0 }
+  chick.growth() + last_meal >= weather.feathers_to_fledge
+}
+
+// Whether the coughs that are left can be shared out so that all four chicks could fledge.
+spec fn could_all_fledge(game: Game) -> Bool {
+  any pip: Int, tuck: Int, moss: Int, dot: Int {
+    pip + tuck + moss + dot <= game.coughs_left()
+      and could_fledge(game.chick(:pip), pip, game.weather)
+      and could_fledge(game.chick(:tuck), tuck, game.weather)
+      and could_fledge(game.chick(:moss), moss, game.weather)
+      and could_fledge(game.chick(:dot), dot, game.weather)
+  }
+}
+
+fn Game.can_finish_without_letters(self) -> Bool {
+  claim never panics
+  claim terminates
+  claim result == could_all_fledge(self)
+
+  counts = Beak.all.filter_map(beak => @coughs_to_fledge(beak))
+  counts.size == Beak.all.size and counts.sum() <= @coughs_left()
+}
+
 // How many more letters the chick can miss. The day is lost when this reaches zero.
 pub fn Game.strength(self, beak: Beak) -> Int {
   claim result + @chick(beak).hunger == @weather.patience
@@ -172,7 +218,8 @@ pub fn Game.strength(self, beak: Beak) -> Int {
   @weather.patience - @chick(beak).hunger
 }
 
-// This is none while the day goes on. After the last letter, there's still time to digest.
+// This is none while the day goes on. After the last letter, there's still time to cough and
+// digest.
 pub fn Game.ending(self) -> Ending? {
   claim never panics
   claim terminates
@@ -181,14 +228,10 @@ pub fn Game.ending(self) -> Ending? {
   claim if result is some(:too_hungry(beak)) { @chick(beak).hunger >= @weather.patience }
   claim if result == :nightfall { @letters_left() == 0 }
 
-  // Night falls only on a chick that the word it holds couldn't save, and then it doesn't linger.
-  claim if result == :nightfall {
-    any beak: Beak { is_out_of_reach(@chick(beak), @weather) }
-  }
-
-  claim if result is none and @letters_left() == 0 {
-    every beak: Beak { not is_out_of_reach(@chick(beak), @weather) }
-  }
+  // Night falls only on a brood that coughing and digesting couldn't save, and then it doesn't
+  // linger.
+  claim if result == :nightfall { not could_all_fledge(self) }
+  claim if result is none and @letters_left() == 0 { could_all_fledge(self) }
 
   claim if result is none {
     every beak: Beak { @chick(beak).hunger < @weather.patience }
@@ -196,14 +239,8 @@ pub fn Game.ending(self) -> Ending? {
 
   if @is_won() { return :fledged }
   if Beak.all.first_where(beak => @strength(beak) <= 0) is some(beak) { return :too_hungry(beak) }
-  if @letters_left() == 0 and not Beak.all.all(beak => @is_grown(beak)) { return :nightfall }
+  if @letters_left() == 0 and not @can_finish_without_letters() { return :nightfall }
   none
-}
-
-// Whether the chick would still be short of feathers, even if it digested what it holds.
-spec fn is_out_of_reach(chick: Chick, weather: Weather) -> Bool {
-  last_meal = if listed.words.has(chick.letters) { chick.letters.size - 2 } else { 0 }
-  chick.feathers() + last_meal < weather.feathers_to_fledge
 }
 
 // Says why a move can't be made, or returns none if it can.
@@ -401,6 +438,6 @@ fn Game.cough(edit self, beak: Beak) {
 // The player is never stuck: until the day ends, there's a move to make.
 pub proof fn never_stuck(game: Game) {
   claim if game.ending() is none {
-    game.allows(:drop) or any beak: Beak { game.allows(:digest(beak)) }
+    game.allows(:drop) or any beak: Beak { game.allows(:digest(beak)) or game.allows(:cough(beak)) }
   }
 }

@@ -151,3 +151,62 @@ test "no chick coughs once the day is over" {
   game.drop(19)
   expect game.play(:cough(:pip)) fails Refusal.day_is_over
 }
+
+// Each chick digests STORK, which leaves it a feather short, and is then fed these letters in turn.
+// First Pip wastes some of the brood's coughs.
+fn at_dusk(held: [Str], wasted: Int) -> Game {
+  var letters = "a".repeat(wasted), moves = List<Move>()
+  for _ in 0..wasted { moves.extend([Move.feed(:pip), Move.cough(:pip)]) }
+  for i in 0..12 {
+    for beak in Beak.all {
+      letters.push("stork{held[Int(beak)]}".bytes.get(i).map(byte => Letter(byte)) else continue)
+      moves.push(:feed(beak))
+      if i == 4 { moves.push(:digest(beak)) }
+    }
+  }
+
+  var game = start(letters)
+  for move in moves { game.play(move) }
+  game
+}
+
+// The coughs that would leave each of these a word, counted by hand. No number would do for HE.
+const held_at_dusk: [(Str, Int)] = [
+  ("her", 0), ("heralde", 1), ("heral", 2), ("backwar", 3), ("he", 99),
+]
+
+test "after the last letter, the day goes on just while the coughs are enough for all four" (
+  picks: [u8; 4],
+  seed: u8,
+) {
+  held = picks.map(pick => held_at_dusk[Int(pick) % held_at_dusk.size])
+  wasted = Int(seed) % 7
+  var game = at_dusk(held.map(pair => pair.0), wasted)
+  if held.sum(pair => pair.1) > 6 - wasted {
+    expect game.ending() == :nightfall
+    return
+  }
+
+  for beak in Beak.all {
+    for _ in 0..held[Int(beak)].1 { game.play(:cough(beak)) }
+    game.play(:digest(beak))
+  }
+
+  expect game.ending() == :fledged
+}
+
+test "a cough that another chick needed brings the night" {
+  var game = at_dusk(["backwar", "heral", "heralde", "herald"], 0)
+  expect game.ending() is none
+  game.play(:cough(:dot))
+  expect game.ending() == :nightfall
+}
+
+test "a chick that the last letter leaves too hungry ends the day, whatever coughs could do" {
+  for (drops, ending) in [(16, none), (17, some(Ending.too_hungry(:pip)))] {
+    var game = start("hhhheeeerrrraaaallllddddeeee" + "a".repeat(drops))
+    for turn in 0..28 { game.feed(Beak.all[turn % 4], 1) }
+    game.drop(drops)
+    expect game.letters_left() == 0 and game.ending() == ending
+  }
+}

@@ -9,7 +9,7 @@ import ./weather { Weather }
 pub view Help(on.close) {
   <Modal title="How to play" on.close={on.close()}>
     <p>
-      "The robin brings one letter at a time, and you can see the next three. Fledge all four chicks before the letters run out."
+      "The robin brings one letter at a time, and you can see the next three. Fledge all four chicks before night falls."
     </p>
     <ol>
       <li>
@@ -28,7 +28,7 @@ pub view Help(on.close) {
       <li><b>"Drop. "</b>"If a letter is no use, let it fall to the grass."</li>
       <li>
         <b>"Cough. "</b>
-        "A stuck chick can cough up the last letter that it holds. That takes no time, but counts as a drop. The brood shares {Weather.sunny.coughs} coughs on a sunny day, {Weather.breezy.coughs} on a breezy one and {Weather.stormy.coughs} on a stormy one."
+        "A stuck chick can cough up the last letter that it holds. That takes no time, but counts as a drop. The brood shares {Weather.sunny.coughs} coughs on a sunny day, {Weather.breezy.coughs} on a breezy one and {Weather.stormy.coughs} on a stormy one. After the last letter, the day goes on while coughing and digesting could still fledge all four."
       </li>
     </ol>
     <p>

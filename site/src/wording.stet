@@ -82,7 +82,7 @@ pub fn is_in_danger(game: Game, beak: Beak) -> Bool {
   not game.has_fledged(beak) and game.strength(beak) <= low_strength
 }
 
-type Need = digestion | letter(within: Int)
+type Need = digestion | letter(within: Int) | coughs(count: Int)
 
 // What a chick in the nest needs next, while the day goes on.
 fn need(game: Game, beak: Beak) -> Need {
@@ -99,17 +99,49 @@ fn need(game: Game, beak: Beak) -> Need {
         and 1 <= within <= game.letters_left()
         and chick.hunger + within <= game.weather.patience
         and (within == game.letters_left() or chick.hunger + within == game.weather.patience)
+      :coughs(count) => not can_fledge
+        and game.letters_left() == 0
+        and 1 <= count <= game.coughs_left()
+        and game.coughs_to_fledge(beak) == count
     }
   }
 
-  if game.is_grown(beak) {
-    :digestion
-  } else {
-    :letter(min(game.strength(beak), game.letters_left()))
+  if game.is_grown(beak) { return :digestion }
+  if game.letters_left() == 0 {
+    return :coughs(game.coughs_to_fledge(beak) else panic("night should have fallen"))
   }
+
+  :letter(min(game.strength(beak), game.letters_left()))
+}
+
+table times(count: Int) -> Text {
+  1    => "once"
+  2    => "twice"
+  else => "{count} times"
+}
+
+// After the last letter, this names each chick that must cough.
+fn dusk_warning(game: Game) -> Text? {
+  if game.letters_left() > 0 or game.ending() is not none { return none }
+  var duties = List<Text>()
+  for beak in Beak.all {
+    if need(game, beak) is :coughs(count) {
+      verb = if duties.is_empty() { " must cough" } else { "" }
+      duties.push("{beak.label}{verb} {times(count)}")
+    }
+  }
+
+  last = try duties.pop()
+  if duties.is_empty() { "{last}." } else { "{duties.join(", ")}, and {last}." }
+}
+
+// Whether the page is advising this chick to cough.
+pub fn should_cough(game: Game, beak: Beak) -> Bool {
+  game.ending() is none and need(game, beak) is :coughs(_)
 }
 
 fn warning(game: Game) -> Text? {
+  if dusk_warning(game) is some(warning) { return warning }
   weakest =
     try Beak.all.filter(beak => is_in_danger(game, beak)).min_by(beak => game.strength(beak))
   match need(game, weakest) {
@@ -117,6 +149,7 @@ fn warning(game: Game) -> Text? {
       "Digest {game.chick(weakest).letters.upper_ascii()} before {weakest.label} gets too hungry!"
     :letter(1) => "{weakest.label} needs this very letter!"
     :letter(within) => "{weakest.label} needs one of the next {within} letters!"
+    :coughs(count) => "{weakest.label} must cough {times(count)}."
   }
 }
 
@@ -129,6 +162,11 @@ pub fn ending_report(ending: Ending) -> Text {
 }
 
 pub fn refusal_report(game: Game, refusal: Refusal) -> Text {
+  news = reason(game, refusal)
+  if dusk_warning(game) is some(warning) { "{news} {warning}" } else { news }
+}
+
+fn reason(game: Game, refusal: Refusal) -> Text {
   match refusal {
     :day_is_over => "The day is over."
     :no_letter => "The robin has no letters left, but there's still time to digest."
