@@ -115,3 +115,26 @@ pub fn Chick.after_coughs(self, count: Int) -> Chick {
 
   Chick { ..self, letters: @letters[..@letters.size - count] }
 }
+
+// Whether, after this many coughs, the chick would hold a word or could take one of these letters.
+pub spec fn Chick.could_go_on(self, coughs: Int, offered: [Letter]) -> Bool {
+  if not (0 <= coughs <= @letters.size) { return false }
+  rest = @letters[..@letters.size - coughs]
+  listed.words.has(rest) or any letter in offered {
+    listed.words.any(word => word.bytes.starts_with(rest.bytes + [letter]))
+  }
+}
+
+// The fewest coughs after which the chick would hold a word, or could take one of these letters.
+pub fn Chick.coughs_to_go_on(self, offered: [Letter]) -> Int {
+  require not offered.is_empty()
+  claim @could_go_on(result, offered)
+  claim every fewer in 0..result { not @could_go_on(fewer, offered) }
+
+  for count in 0..=@letters.size {
+    chick = @after_coughs(count)
+    if chick.has_word() or offered.any(letter => chick.accepts(letter)) { return count }
+  }
+
+  panic("an empty chick takes any letter, since each begins a listed word")
+}

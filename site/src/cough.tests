@@ -1,6 +1,12 @@
 // Coughing, as the player sees it on the page.
-import test_tabs { css }
-import ./helpers { coughs, message, open_game, play, resume, tally, win_with_a_cough, words }
+import test_tabs { css, wait }
+import time { Date }
+import ./helpers {
+  coughs, message, open_game, play, resume, resume_storm, tally, win_with_a_cough, words,
+}
+import ./journal { Nest }
+import ./notation { read_moves }
+import ./scene/layout { Layout }
 
 with test_tabs
 
@@ -80,6 +86,52 @@ test "taking back a cough costs a star, like any other move" {
   expect tab.texts(css(".stars .earned")) == ["Earned: Fledge all four", "Earned: Drop 8 or fewer"]
 }
 
+test "a stuck chick is told the fewest coughs, until it could take a letter in time" {
+  tab = resume_storm("124321422131q43141")
+  expect words(tab)[1] == "MERR" and tab.texts(css(".tuck .strength b")) == ["4"]
+  expect tab.name_of(css("canvas")) == "The robin holds W. Next come H A T."
+  expect message(tab).ends_with(". Tuck is stuck, and needs 2 coughs!")
+  expect tab.count(css(".advised")) == 1 and tab.name_of(css(".advised")) == "Cough R for Tuck"
+  play(tab, "c")
+  expect message(tab) == "Tuck coughed up R. Tuck is stuck, and needs 1 cough!"
+  play(tab, "c")
+  expect message(tab) == "Tuck coughed up R. Tuck needs one of the next 4 letters!"
+  expect words(tab)[1] == "ME" and tab.count(css(".advised")) == 0
+  play(tab, "d2")
+  expect words(tab)[1] == "MEH" and coughs(tab) == "1 cough left"
+}
+
+test "if the coughs left are too few, the page says so, and still allows them" {
+  tab = resume_storm("124321422131q43141")
+  play(tab, "xx")
+  expect words(tab)[0] == "" and coughs(tab) == "1 cough left" and tab.count(css(".advised")) == 0
+  expect message(tab)
+    == "Pip coughed up E. 1 cough is too few to save Tuck, who needs 2. Try taking back."
+  play(tab, "c")
+  expect words(tab)[1] == "MER"
+  expect message(tab)
+    == "Tuck coughed up R. No coughs are left to save Tuck, who needs 1. Try taking back."
+  play(tab, "c")
+  expect message(tab) == "The brood has no coughs left."
+  play(tab, "dddd")
+  expect tab.texts(css(".outcome h2")) == ["Tuck got too hungry."]
+}
+
+test "a cough that leaves a word is advised, and doesn't ease hunger" {
+  tab = resume_storm("4321d434421312d31")
+  expect words(tab)[3] == "BARR" and message(tab).ends_with(". Dot is stuck, and needs 1 cough!")
+  play(tab, "b")
+  expect words(tab)[3] == "BAR" and tab.texts(css(".dot .strength b")) == ["4"]
+  wait(1s)
+  box = tab.bounding_box(css("canvas"))
+  scene = Layout(box.width, box.height)
+  balloon = scene.bubble(:dot).moved(0.0, -19.0)
+  color = tab.color_at(css("canvas"), balloon.x * scene.scale, balloon.y * scene.scale)
+  expect (color.r, color.g, color.b) == (0xff, 0xd7, 0x5e)
+  play(tab, "r4")
+  expect tab.name_of(css(".dot .feathers")) == "1 of 6 feathers" and words(tab)[3] == "W"
+}
+
 // These leave no letters, and Dot alone in the nest with HERALDE.
 const moves_until_heralde = "313132242311q3e22w44r412444r33312333e422w14141q"
   + [11, 14, 7, 12, 4].map(drops => "d".repeat(drops)).join("4")
@@ -120,4 +172,10 @@ test "the help explains coughing, with each weather's number and the keys" {
   )
   tab.click("Keyboard")
   expect tab.has_text(css("dialog details"), "Cough for Moss")
+}
+
+test "in a storm too, the grass has the coughs and the drops in the order that they fell" {
+  day = Nest { date: Date { year: 2027, month: 3, day: 1 }, weather: :stormy }.day()
+  expect day.after(read_moves("124321422131q43141ccd2")).in_grass().as_str() == "rrw"
+  expect day.after(read_moves("124321422131q43141xx")).in_grass().as_str() == "ae"
 }

@@ -31,6 +31,15 @@ pub fn resume(moves: Str) -> BrowserTab {
   tab
 }
 
+// Opens a stormy game in which these moves have been made.
+pub fn resume_storm(moves: Str) -> BrowserTab {
+  tab = open_game()
+  tab.store(:unsent, "journal", `{"attempts":{"2027-03-01 stormy":{"moves":"` + moves + `"}}}`)
+  tab.store(:local, "choice", `{"made_on":"2027-03-01","nest":{"date":"2027-03-01","weather":"stormy"}}`)
+  tab.reload()
+  tab
+}
+
 // Presses keys. 1 to 4 feed a chick, q, w, e and r digest, x, c, v and b cough, d drops and z takes
 // back.
 pub fn play(tab: BrowserTab, keys: Str) {

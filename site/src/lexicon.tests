@@ -38,3 +38,8 @@ test "there are plenty of words, and they have only the letters a to z" {
   expect listed.words.size > 15_000
   expect listed.words.all(word => word.bytes.all(letter => letter is 'a'..='z'))
 }
+
+// The advice on coughing counts on this.
+test "every letter begins a listed word" {
+  for letter in "abcdefghijklmnopqrstuvwxyz".chars { expect listed.has_beginning("{letter}") }
+}

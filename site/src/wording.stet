@@ -89,20 +89,28 @@ fn need(game: Game, beak: Beak) -> Need {
   spec chick = game.chick(beak)
   spec can_fledge = game.allows(:digest(beak))
     and chick.growth() + chick.letters.size - 2 >= game.weather.feathers_to_fledge
+  spec deadline = min(game.weather.patience - chick.hunger, game.letters_left())
+  spec is_in_sight = 1 <= deadline <= 4
+  spec offered = game.in_sight().first_items(deadline)
 
   // A chick asks for a letter only if it can't fledge without one. Its deadline is a letter that
-  // will really come, and is its last chance.
+  // will really come, and is its last chance. If it's stuck on all of those, and they're all in
+  // sight, it asks for the fewest coughs that would free it.
   claim if game.ending() is none and not game.has_fledged(beak) {
     match result {
       :digestion => can_fledge
       :letter(within) => not can_fledge
-        and 1 <= within <= game.letters_left()
-        and chick.hunger + within <= game.weather.patience
-        and (within == game.letters_left() or chick.hunger + within == game.weather.patience)
+        and 1 <= within == deadline
+        and (not is_in_sight or chick.could_go_on(0, offered))
       :coughs(count) => not can_fledge
-        and game.letters_left() == 0
-        and 1 <= count <= game.coughs_left()
-        and game.coughs_to_fledge(beak) == count
+        and count >= 1
+        and if game.letters_left() == 0 {
+          count <= game.coughs_left() and game.coughs_to_fledge(beak) == count
+        } else {
+          is_in_sight
+            and chick.could_go_on(count, offered)
+            and every fewer in 0..count { not chick.could_go_on(fewer, offered) }
+        }
     }
   }
 
@@ -111,7 +119,10 @@ fn need(game: Game, beak: Beak) -> Need {
     return :coughs(game.coughs_to_fledge(beak) else panic("night should have fallen"))
   }
 
-  :letter(min(game.strength(beak), game.letters_left()))
+  within = min(game.strength(beak), game.letters_left())
+  if within > game.in_sight().size { return :letter(within) }
+  count = game.chick(beak).coughs_to_go_on(game.in_sight()[..within])
+  if count == 0 { :letter(within) } else { :coughs(count) }
 }
 
 table times(count: Int) -> Text {
@@ -135,22 +146,41 @@ fn dusk_warning(game: Game) -> Text? {
   if duties.is_empty() { "{last}." } else { "{duties.join(", ")}, and {last}." }
 }
 
+// The chick to warn about.
+fn most_in_danger(game: Game) -> Beak? {
+  Beak.all.filter(beak => is_in_danger(game, beak)).min_by(beak => game.strength(beak))
+}
+
 // Whether the page is advising this chick to cough.
 pub fn should_cough(game: Game, beak: Beak) -> Bool {
-  game.ending() is none and need(game, beak) is :coughs(_)
+  is_advised = game.ending() is none and (game.letters_left() == 0 or most_in_danger(game) == beak)
+  is_advised and need(game, beak) is :coughs(count) and count <= game.coughs_left()
 }
 
 fn warning(game: Game) -> Text? {
   if dusk_warning(game) is some(warning) { return warning }
-  weakest =
-    try Beak.all.filter(beak => is_in_danger(game, beak)).min_by(beak => game.strength(beak))
+  weakest = try most_in_danger(game)
   match need(game, weakest) {
     :digestion =>
       "Digest {game.chick(weakest).letters.upper_ascii()} before {weakest.label} gets too hungry!"
     :letter(1) => "{weakest.label} needs this very letter!"
     :letter(within) => "{weakest.label} needs one of the next {within} letters!"
-    :coughs(count) => "{weakest.label} must cough {times(count)}."
+    :coughs(count) => cough_advice(weakest, count, game.coughs_left())
   }
+}
+
+fn cough_advice(beak: Beak, needed: Int, left: Int) -> Text {
+  if needed <= left {
+    return "{beak.label} is stuck, and needs {needed.with_noun("cough", "coughs")}!"
+  }
+
+  shortage = match left {
+    0 => "No coughs are left"
+    1 => "1 cough is too few"
+    else => "{left} coughs are too few"
+  }
+
+  "{shortage} to save {beak.label}, who needs {needed}. Try taking back."
 }
 
 pub fn ending_report(ending: Ending) -> Text {

@@ -29,3 +29,28 @@ test "after the last letter, each chick that must cough is named, with how often
   expect report(game) == "Dot has BACKWAR. Tuck must cough once, Moss twice, and Dot 3 times."
   expect Beak.all.map(beak => should_cough(game, beak)) == [false, true, true, true]
 }
+
+// Pip holds AK, which only an I can follow. The others aren't hungry, and `coming` is next.
+fn with_pip_stuck(within: Int, coming: Str) -> Game {
+  drops = 9 - within
+  played("akzzzzzzzzsss" + "z".repeat(drops) + coming, "11dddddddd234" + "d".repeat(drops))
+}
+
+test "advice counts only the letters before the deadline" {
+  expect warning(with_pip_stuck(4, "kkkik")) == "Pip needs one of the next 4 letters!"
+  expect warning(with_pip_stuck(3, "kkkik")) == "Pip is stuck, and needs 1 cough!"
+  expect warning(with_pip_stuck(1, "ik")) == "Pip needs this very letter!"
+}
+
+test "advice is the same whatever is out of sight" (hidden: List<Letter>, seen: [Letter; 4]) {
+  for within in 1..=6 {
+    game = with_pip_stuck(within, "{seen.as_str()}{hidden.as_str()}i")
+    other = with_pip_stuck(within, "{seen.as_str()}{"k".repeat(hidden.size + 1)}")
+    expect warning(game) == warning(other) and should_cough(game, :pip) == should_cough(other, :pip)
+  }
+}
+
+test "only the chick that's warned about has its button stand out" {
+  game = played("aakk" + "z".repeat(14) + "ss" + "kkkkk", "1212" + "d".repeat(14) + "34")
+  expect is_in_danger(game, :tuck) and Beak.all.filter(beak => should_cough(game, beak)) == [:pip]
+}
