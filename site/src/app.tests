@@ -45,6 +45,16 @@ test "a finished word can be extended, and is then a bigger meal" {
   expect tab.name_of(css(".pip .feathers")) == "2 of 4 feathers" and tab.count(css(".grown")) == 2
 }
 
+test "a card shows the words that its chick has digested, before it fledges too" {
+  tab = resume("313132242311q")
+  expect tab.texts(css(".digested")) == ["Digested: tern", "", "", ""]
+  play(tab, "z")
+  expect tab.texts(css(".digested")) == ["", "", "", ""]
+  play(tab, "q3e22w44r412444r")
+  expect tab.texts(css(".digested"))
+    == ["Digested: tern", "Digested: stoat", "Digested: stork", "Digested: air, crab"]
+}
+
 test "a dropped letter is counted, and neglected chicks are marked until one is too hungry" {
   tab = open_game()
   play(tab, "124")

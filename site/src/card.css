@@ -30,6 +30,9 @@ h2 { font-size: 1.2rem; line-height: 1.2 }
 .grown { color: #8a3410 }
 .grown :global(svg) { fill: #f58a45 }
 
+/* The line is kept while it's empty, so that the scene doesn't jump at the first meal. */
+.digested { min-height: 1lh; margin-block: -3px; color: #2c6b34; font: 700 0.85rem/15px var(--font-heading); text-align: center }
+
 .strength { display: flex; align-items: center; gap: 8px; font-size: 0.8rem }
 .strength p { white-space: nowrap; text-align: center }
 .strength b { display: inline-block; min-width: 2ch; font-variant-numeric: tabular-nums }

@@ -22,6 +22,10 @@ pub view Card(game: Game, beak: Beak, on.move: Move, on.look_up) {
       <p class="flown"><strong>"Fledged!"</strong>" "{chick.meals.join(", ")}</p>
     } else {
       <p class="letters sr-only">{chick.letters.upper_ascii()}</p>
+      <p class="digested">
+        if not chick.meals.is_empty() { <span class="sr-only">"Digested: "</span> }
+        {chick.meals.join(", ")}
+      </p>
       <Strength left={game.strength(beak)} full={game.weather.patience}/>
       <Ideas game={game} beak={beak} on.look_up={on.look_up()}/>
       <Buttons game={game} beak={beak} on.move={on.move(value)}/>
