@@ -17,7 +17,7 @@ body { background: var(--shade) }
 
 main {
   display: grid;
-  grid-template: auto minmax(230px, 1fr) auto / minmax(0, 1fr);
+  grid-template: auto minmax(170px, 1fr) auto / minmax(0, 1fr);
   min-height: 100dvh;
   background: var(--shade);
   color: var(--cream);
@@ -107,8 +107,20 @@ dialog.modal { display: grid; gap: 12px; width: min(560px, 100vw - 16px); paddin
 .modal > header { display: flex; align-items: center; justify-content: space-between }
 .modal h2 { margin: 0; font: 700 1.5rem var(--font-heading) }
 
-@media (width < 720px) {
-  .message { min-height: 2.5em; font-size: 0.88rem }
+/* A phone, upright or on its side. card.css has the same condition. */
+@media (width < 720px), (height < 540px) {
+  .deck { gap: 4px; padding-bottom: 6px }
+  .message { min-height: 2.5em; font-size: min(0.88rem, 4vw) }
   .counts { flex-direction: column; font-size: 0.72rem; line-height: 14px }
   .counts b { font-size: 0.8rem; line-height: 1 }
+}
+
+/* A phone on its side has no room under the scene, so the deck goes beside it. */
+@media (width >= 600px) and (height < 540px) {
+  main { grid-template: auto minmax(170px, 1fr) / minmax(0, 1fr) clamp(320px, 50%, 560px) }
+  main > header { gap: 4px; padding: 4px 8px }
+  main .wide-only { display: none }
+  h1 { font-size: clamp(0.9rem, 2.3vw, 1.6rem) }
+  .deck { grid-area: 1 / 2 / -1; grid-template-rows: auto 1fr auto; padding-top: 6px }
+  .cards { gap: 4px }
 }

@@ -1,5 +1,5 @@
-import test_tabs { css }
-import ./helpers { message, open_game, play, resume, tally, words }
+import test_tabs { BrowserTab, css, wait }
+import ./helpers { message, open_game, play, resume, resume_storm, tally, win_with_a_cough, words }
 import ./scene/layout { Layout }
 
 with test_tabs
@@ -112,6 +112,45 @@ test "the page fits a small phone, with each chick above its own card" {
       expect (scene.seat(Beak.all[i]).x * scene.scale - card.x - card.width / 2.0).abs() < 20.0
     }
   }
+}
+
+// On both kinds of small screen, the scene, the message and each button are whole and apart.
+fn expect_to_fit_phones(tab: BrowserTab) {
+  for (width, height) in [(320, 640), (844, 390)] {
+    tab.resize(width, height)
+    wait(1s)
+    expect not tab.overflows_horizontally(
+      css("html, main > header, .controls, .message, .digested, .strength, .flown")
+    )
+    boxes = tab.bounding_boxes(css("canvas, .message, .counts, .digested, main button"))
+    for i, box in boxes {
+      expect box.x >= 0.0 and box.x + box.width <= F64(width)
+      expect box.y >= 0.0 and box.y + box.height <= F64(height)
+      expect not boxes[..i].any(other => other.overlaps(box))
+    }
+
+    expect tab.bounding_boxes(css(".moves button, .controls button")).all(box => box.height >= 32.0)
+  }
+}
+
+test "a phone needs no scrolling, upright or on its side, in play, at either ending or in the plan" {
+  tab = resume(each("", "313132242311q3e22", win_with_a_cough, "d".repeat(20)))
+  expect_to_fit_phones(tab)
+  if tab.count(css(".outcome")) == 1 {
+    tab.click("Watch the robin's plan")
+    expect_to_fit_phones(tab)
+  }
+}
+
+test "a phone needs no scrolling with five words on a card, and a long message" {
+  moves = "34122133e1q134313e321q133e433ddcd121q14v11q31dd1d2w224vr41q31414r441"
+  tab = resume_storm(moves)
+  tab.store(:unsent, "journal", `{"attempts":{"2027-03-01 stormy":{"moves":"` + moves + `"},`)
+  expect tab.texts(css(".pip .digested")).join("").split(',').list().size == 5
+  expect message(tab)
+    == "A saved game couldn't be read. MAR is enough for Pip to fledge. Digest it! "
+      + "No coughs are left to save Tuck, who needs 1. Try taking back."
+  expect_to_fit_phones(tab)
 }
 
 test "nothing that someone does at random breaks the page" {

@@ -5,6 +5,7 @@
 .dot { --down: #9fd0f0 }
 
 .chick {
+  container-type: inline-size;
   display: flex;
   flex-direction: column;
   gap: 6px;
@@ -56,7 +57,7 @@ h2 { font-size: 1.2rem; line-height: 1.2 }
   font: 1.05rem/22px var(--font-heading);
 }
 
-.no-idea { font-size: min(1em, 4vw); white-space: nowrap }
+.no-idea { font-size: min(1em, 18cqw); white-space: nowrap }
 .idea b { color: #b3400c }
 .more { color: #6b5a48; font-size: 0.7rem; line-height: 1.3; text-decoration: underline }
 
@@ -93,14 +94,20 @@ h2 { font-size: 1.2rem; line-height: 1.2 }
 .flown { margin: auto; font-size: 0.9rem; text-align: center }
 .flown strong { display: block; color: #2c6b34; font: 700 1.3rem var(--font-heading) }
 
-@media (width < 720px) {
-  .chick { gap: 4px; padding: 4px 3px 3px }
+@media (width < 720px), (height < 540px) {
+  .chick { gap: 3px; padding: 4px 3px 3px }
   .heading, .strength { flex-direction: column; gap: 3px }
   h2 { font-size: 1.05rem }
-  .feathers :global(svg) { width: min(17px, 3.2vw); height: 17px }
-  .strength { font-size: min(0.72rem, 2.8vw) }
+  .feathers :global(svg) { width: min(17px, 15cqw); height: 15px }
+  .digested { margin-block: -2px; font-size: 0.75rem; line-height: 13px }
+  .strength { font-size: min(0.72rem, 13cqw) }
   .bar { flex: none; width: 100%; height: 6px }
   .moves { grid-template-columns: 100%; gap: 3px }
-  .moves button { font-size: min(0.9rem, 3.4vw) }
+  .moves button { font-size: min(0.9rem, 16cqw) }
+  .moves .cough { height: 40px }
   .flown strong { font-size: 1rem }
+}
+
+@media (height < 700px) and (width < 720px), (height < 540px) {
+  .moves button, .moves .cough { height: 34px }
 }

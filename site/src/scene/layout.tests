@@ -2,8 +2,8 @@
 const most_letters = 160
 
 test "each dropped letter has a place of its own on the canvas, below the bubbles" {
-  for width in [320.0, 390.0, 760.0, 1280.0, 3840.0] {
-    for height in [230.0, 300.0, 500.0, 1900.0] {
+  for width in [320.0, 390.0, 422.0, 760.0, 1280.0, 3840.0] {
+    for height in [170.0, 230.0, 300.0, 500.0, 1900.0] {
       scene = Layout(width, height)
       places = List.filled_by(most_letters, i => scene.litter(i))
       for i, place in places {

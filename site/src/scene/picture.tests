@@ -139,3 +139,16 @@ test "each bubble has its own chick's letters, and then the robin's if the chick
   expect bubbles(reader) == ["", "STOAT", "", "A"]
   expect bubbles(reader, with_offer: true) == ["I", "STOAT", "I", "AI"]
 }
+
+test "on a small phone, and on its side, the letters in sight, the bubbles and the grass can be read" {
+  set_time_limit(180s)
+  reader = Reader()
+  reader.tab.set_reduced_motion(true)
+  reader.show(sunny_game("313132242311dx"))
+  for (width, height) in [(320, 640), (844, 390)] {
+    reader.tab.resize(width, height, pixel_ratio: 2.0)
+    wait(1s)
+    expect in_sight(reader) == "ATIR" and grass(reader, 2) == "KN"
+    expect bubbles(reader) == ["TER", "STO", "STOR", "A"]
+  }
+}

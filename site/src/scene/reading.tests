@@ -98,7 +98,9 @@ pub fn Reader.tile(self, at: Point, size: F64, angle: F64 = 0.0) -> Text {
 
 // The letters in a bubble, with or without the faint one that's on offer.
 pub fn Reader.bubble(self, at: Point, with_offer: Bool = false) -> Text {
-  @spell(@columns(at.moved(0.0, 10.5), 31.0, 0.0, 55, if with_offer { faint } else { dark }))
+  // A bubble is never wider than its chick's column.
+  reach = (0.45 * @layout().column / (31.0 * column_step)).to_int_clamped(0, 55)
+  @spell(@columns(at.moved(0.0, 10.5), 31.0, 0.0, reach, if with_offer { faint } else { dark }))
 }
 
 fn Reader.tile_columns(self, at: Point, size: F64, angle: F64) -> List<Column> {
