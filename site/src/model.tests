@@ -11,7 +11,13 @@ const supply =
   "stteostaorrnkatircrbrabalmiaondhrkveerronrnoowsmaealttnuulortwignlnacoedadaealcsto" + "esprerout"
 
 data PlainChick { letters: Text = "", feathers: Int = 0, hunger: Int = 0 }
-data Model { chicks: [PlainChick; 4] = [PlainChick {}; 4], served: Int = 0, dropped: Int = 0 }
+
+data Model {
+  chicks: [PlainChick; 4] = [PlainChick {}; 4],
+  served: Int = 0,
+  dropped: Int = 0,
+  coughs: Int = 6,
+}
 
 fn Model.is_won(self) -> Bool { @chicks.all(chick => chick.feathers >= 4) }
 
@@ -26,6 +32,15 @@ fn Model.after(self, key: u8) -> Model? {
     if not listed.words.has(chick.letters) { return none }
     chick.feathers += chick.letters.size - 2
     chick.letters = ""
+    return next
+  }
+
+  if "xcvb".bytes.find(key) is some(seat) {
+    edit chick = next.chicks[seat]
+    if chick.letters == "" or @coughs == 0 { return none }
+    chick.letters.truncate(chick.letters.size - 1)
+    next.coughs -= 1
+    next.dropped += 1
     return next
   }
 
@@ -61,6 +76,7 @@ fn press(edit history: List<Model>, key: u8) {
 fn expect_to_show(tab: BrowserTab, model: Model) {
   unserved = if model.is_won() { "to spare" } else { "left today" }
   expect tally(tab) == "{supply.size - model.served} {unserved}, {model.dropped} dropped"
+  expect tab.texts(css(".coughs b")) == ["{model.coughs}"]
   expect (tab.count(css(".outcome")) == 1) == model.is_over()
   if model.is_over() { return }
   in_nest = model.chicks.filter(chick => chick.feathers < 4)
@@ -82,10 +98,10 @@ test "two tabs both show what a plain model of the rules does" {
   for key in opening.bytes { press(edit history, key) }
   tabs = [resume(opening), open_game()]
   var rng = random.new(opening.size)
-  for _ in 0..30 {
+  for _ in 0..42 {
     tab = tabs[rng.below(2)]
     if rng.chance(0.05) { tab.reload() }
-    key = "1234qwerdz"[rng.below(10)]
+    key = "1234qwerxcvbdz"[rng.below(14)]
     tab.press("{Char(key)}")
     press(edit history, key)
     for watcher in tabs { expect_to_show(watcher, history[history.size - 1]) }
