@@ -89,7 +89,11 @@ view Idea(word: Str, next: Int) {
 // A button for a move that's refused can still be pressed, so that the page can say why.
 view Buttons(game: Game, beak: Beak, on.move: Move) {
   feathers = game.chick(beak).feathers_on_offer()
-  cough = if game.chick(beak).last_letter() is some(letter) { "Cough {capital(letter)}" } else { "Cough" }
+  cough = if game.chick(beak).last_letter() is some(letter) {
+    "Cough {capital(letter)}"
+  } else {
+    "Cough"
+  }
 
   <div class="moves">
     <button

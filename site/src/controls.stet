@@ -26,7 +26,8 @@ pub view Controls() {
         <span><b>{game.dropped().size}</b>" dropped"</span>
       </p>
       <p class="coughs">
-        <b>{game.coughs_left()}</b>{if game.coughs_left() == 1 { " cough left" } else { " coughs left" }}
+        <b>{game.coughs_left()}</b>
+        {if game.coughs_left() == 1 { " cough left" } else { " coughs left" }}
       </p>
     </div>
     if session.is_watching {

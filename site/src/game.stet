@@ -339,6 +339,7 @@ pub fn Game.play(edit self, move: Move) {
   }
 
   @moves.push(move)
+  proof digesting_needs_no_more_coughs(old self, move, self)
 }
 
 // What each move does.
@@ -430,14 +431,59 @@ fn Game.cough(edit self, beak: Beak) {
 
   turn = @served.find_last_where(serving => serving.eater == beak)
     else panic("a chick holds a letter that wasn't served")
+  proof last_serving_is_undone(@served, beak, turn)
   @chicks[Int(beak)].cough()
   @served[turn].eater = none
   @fallen.push(@served[turn].letter)
+}
+
+// Taking the eater from a chick's last serving moves just that letter from the chick to the grass.
+proof fn last_serving_is_undone(served: [Serving], beak: Beak, turn: Int) {
+  require 0 <= turn < served.size and served[turn].eater == beak
+  require every later in served[turn + 1..] { later.eater != beak }
+
+  spec letter = served[turn].letter
+  spec undone = served[..turn] + [Serving { letter, eater: none }] + served[turn + 1..]
+  claim served_to(undone, beak) + [u8(letter)] == served_to(served, beak)
+  claim every other: Beak {
+    other == beak or served_to(undone, other) == served_to(served, other)
+  }
+
+  claim is_permutation(served_to(served, none) + [u8(letter)], served_to(undone, none))
+
+  prove served == served[..turn] + [served[turn]] + served[turn + 1..]
+}
+
+// If a chick could fledge on the start of its word, then the whole word fledges it.
+proof fn digesting_needs_no_more_coughs(before: Game, move: Move, after: Game) {
+  claim if move is :digest(beak)
+      and follows(before, move, after)
+      and listed.words.has(before.chick(beak).letters)
+      and after.coughs_left() == before.coughs_left()
+      and could_all_fledge(before) {
+    could_all_fledge(after)
+  }
+
+  if move is :digest(eater)
+      and follows(before, move, after)
+      and listed.words.has(before.chick(eater).letters) {
+    prove every beak: Beak, coughs: Int {
+      if could_fledge(before.chick(beak), coughs, before.weather) {
+        could_fledge(after.chick(beak), if beak == eater { 0 } else { coughs }, after.weather)
+      }
+    }
+  }
 }
 
 // The player is never stuck: until the day ends, there's a move to make.
 pub proof fn never_stuck(game: Game) {
   claim if game.ending() is none {
     game.allows(:drop) or any beak: Beak { game.allows(:digest(beak)) or game.allows(:cough(beak)) }
+  }
+
+  if game.ending() is none and game.letters_left() == 0 {
+    prove every beak: Beak {
+      game.has_fledged(beak) or game.allows(:digest(beak)) or game.allows(:cough(beak))
+    }
   }
 }

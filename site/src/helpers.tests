@@ -35,7 +35,11 @@ pub fn resume(moves: Str) -> BrowserTab {
 pub fn resume_storm(moves: Str) -> BrowserTab {
   tab = open_game()
   tab.store(:unsent, "journal", `{"attempts":{"2027-03-01 stormy":{"moves":"` + moves + `"}}}`)
-  tab.store(:local, "choice", `{"made_on":"2027-03-01","nest":{"date":"2027-03-01","weather":"stormy"}}`)
+  tab.store(
+    :local,
+    "choice",
+    `{"made_on":"2027-03-01","nest":{"date":"2027-03-01","weather":"stormy"}}`,
+  )
   tab.reload()
   tab
 }

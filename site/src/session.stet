@@ -123,7 +123,10 @@ pub fn make_move(move: Move) {
   var next = copy @game
   next.play(move) catch refusal {
     @notice = wording.refusal_report(@game, refusal)
-    if refusal is :begins_no_word(beak) | :not_a_word(beak) | :holds_nothing(beak) { shake_head(beak) }
+    if refusal is :begins_no_word(beak) | :not_a_word(beak) | :holds_nothing(beak) {
+      shake_head(beak)
+    }
+
     song.sing_refusal()
     return
   }

@@ -4,10 +4,11 @@
 // - `patience` is how many letters in a row a chick can miss before it's too weak to go on.
 // - `coughs` is how many letters the whole brood may cough up.
 // - `spare_words` is how many words the robin brings beyond those that fledge the brood.
-pub table Weather | label: Str | feathers_to_fledge: Int | patience: Int | coughs: Int | spare_words: Int {
-  sunny           | "Sunny"    | 4                       | 20            | 6 | 10
-  breezy          | "Breezy"   | 5                       | 16            | 4 | 9
-  stormy          | "Stormy"   | 6                       | 12            | 3 | 8
+pub table Weather | label: Str | feathers_to_fledge: Int | patience: Int | coughs: Int
+    | spare_words: Int {
+  sunny  | "Sunny"  | 4 | 20 | 6 | 10
+  breezy | "Breezy" | 5 | 16 | 4 | 9
+  stormy | "Stormy" | 6 | 12 | 3 | 8
 }
 
 // These are the numbers that README.md promises.
