@@ -324,6 +324,11 @@ pub fn Game.play(edit self, move: Move) {
   // Digesting never loses the day, so the last words can be digested in any order.
   claim if succeeds and move is :digest(_) { @ending() is none or @ending() == :fledged }
 
+  // A cough can lose the day only after the last letter, and only if that chick had no need of it.
+  claim if succeeds and move is :cough(beak) and @ending() is not none {
+    @letters_left() == 0 and could_fledge((old self).chick(beak), 0, @weather)
+  }
+
   // No move takes a feather away, or disturbs a chick that has flown.
   claim every beak: Beak { @chick(beak).feathers() >= old @chick(beak).feathers() }
   claim every beak: Beak {
@@ -340,6 +345,7 @@ pub fn Game.play(edit self, move: Move) {
 
   @moves.push(move)
   proof digesting_needs_no_more_coughs(old self, move, self)
+  proof needed_cough_is_not_wasted(old self, move, self)
 }
 
 // What each move does.
@@ -470,6 +476,31 @@ proof fn digesting_needs_no_more_coughs(before: Game, move: Move, after: Game) {
     prove every beak: Beak, coughs: Int {
       if could_fledge(before.chick(beak), coughs, before.weather) {
         could_fledge(after.chick(beak), if beak == eater { 0 } else { coughs }, after.weather)
+      }
+    }
+  }
+}
+
+// The brood has one cough fewer, and the chick needs one fewer.
+proof fn needed_cough_is_not_wasted(before: Game, move: Move, after: Game) {
+  claim if move is :cough(beak)
+      and follows(before, move, after)
+      and not could_fledge(before.chick(beak), 0, before.weather)
+      and after.coughs_left() == before.coughs_left() - 1
+      and could_all_fledge(before) {
+    could_all_fledge(after)
+  }
+
+  if move is :cough(cougher)
+      and follows(before, move, after)
+      and not could_fledge(before.chick(cougher), 0, before.weather) {
+    prove every beak: Beak, coughs: Int {
+      if could_fledge(before.chick(beak), coughs, before.weather) {
+        could_fledge(
+          after.chick(beak),
+          if beak == cougher { coughs - 1 } else { coughs },
+          after.weather,
+        )
       }
     }
   }

@@ -2,6 +2,7 @@
 import ./chick { Letter }
 import ./game { Beak, Ending, Game, Refusal }
 import ./journal { Nest, Star, thrifty_drops }
+import ./lexicon { listed }
 import ./weather { Weather }
 
 // A chick with this much strength, or less, is in danger.
@@ -153,8 +154,17 @@ fn most_in_danger(game: Game) -> Beak? {
 
 // Whether the page is advising this chick to cough.
 pub fn should_cough(game: Game, beak: Beak) -> Bool {
+  // The advice is never a move that's refused, or one that spoils a word.
+  claim if result {
+    game.allows(:cough(beak)) and not game.chick(beak).has_word()
+  }
+
   is_advised = game.ending() is none and (game.letters_left() == 0 or most_in_danger(game) == beak)
-  is_advised and need(game, beak) is :coughs(count) and count <= game.coughs_left()
+  if not is_advised or game.has_fledged(beak) { return false }
+  :coughs(count) = need(game, beak) else return false
+  prove count <= game.chick(beak).letters.size
+  prove not listed.words.has(game.chick(beak).letters)
+  count <= game.coughs_left()
 }
 
 fn warning(game: Game) -> Text? {
