@@ -121,6 +121,8 @@ fn is_winning(weather: Weather, supply: [Letter], moves: [Move]) -> Bool {
     game.play(move) catch _ { return false }
   }
 
+  // This step spares the prover a long search.
+  prove game.weather == weather and game.all_letters() == supply and game.moves == moves
   game.ending() == :fledged
 }
 

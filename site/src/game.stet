@@ -425,6 +425,11 @@ fn Game.serve(edit self, eater: Beak?) {
 
   @served.push(Serving { letter, eater })
   if eater is none { @fallen.push(letter) }
+
+  // These two steps spare the prover a long search.
+  spec fell: [u8] = if eater is none { [u8(letter)] } else { [] }
+  prove served_to(@served, none) == served_to(old @served, none) + fell
+  prove @fallen.map(other => u8(other)) == (old @fallen).map(other => u8(other)) + fell
 }
 
 fn Game.cough(edit self, beak: Beak) {
