@@ -4,14 +4,14 @@ import ./game { Beak, Game, Move }
 import ./hints
 import ./keys
 import ./lexicon { listed }
-import ./wording { capital, is_in_danger, should_cough }
+import ./wording { capital, should_cough }
 
 pub view Card(game: Game, beak: Beak, on.move: Move, on.look_up) {
   chick = game.chick(beak)
 
   <section
     class="chick {beak.name}"
-    class.in-danger={is_in_danger(game, beak)}
+    class.in-danger={game.is_in_danger(beak)}
     aria-label={beak.label}
   >
     <div class="heading">

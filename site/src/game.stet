@@ -28,6 +28,9 @@ pub data Serving { letter: Letter, eater: Beak? }
 
 pub const letters_coming = 3
 
+// A chick with this much strength, or less, is in danger.
+const low_strength = 4
+
 pub type Game {
   pub readonly weather: Weather,
   supply: List<Letter>,
@@ -216,6 +219,15 @@ pub fn Game.strength(self, beak: Beak) -> Int {
   claim result + @chick(beak).hunger == @weather.patience
 
   @weather.patience - @chick(beak).hunger
+}
+
+pub fn Game.is_in_danger(self, beak: Beak) -> Bool {
+  not @has_fledged(beak) and @strength(beak) <= low_strength
+}
+
+// The chick to warn about.
+pub fn Game.most_in_danger(self) -> Beak? {
+  Beak.all.filter(beak => @is_in_danger(beak)).min_by(beak => @strength(beak))
 }
 
 // This is none while the day goes on. After the last letter, there's still time to cough and

@@ -5,9 +5,6 @@ import ./journal { Nest, Star, thrifty_drops }
 import ./lexicon { listed }
 import ./weather { Weather }
 
-// A chick with this much strength, or less, is in danger.
-pub const low_strength = 4
-
 pub fn capital(letter: Letter) -> Text { "{Char(letter)}".upper_ascii() }
 
 pub fn in_capitals(letters: [Letter]) -> Text { letters.map(capital).join(" ") }
@@ -79,10 +76,6 @@ fn cough_report(game: Game, beak: Beak) -> Text {
   if game.chick(beak).has_word() { "{news} {meal_report(game, beak)}" } else { news }
 }
 
-pub fn is_in_danger(game: Game, beak: Beak) -> Bool {
-  not game.has_fledged(beak) and game.strength(beak) <= low_strength
-}
-
 type Need = digestion | letter(within: Int) | coughs(count: Int)
 
 // What a chick in the nest needs next, while the day goes on.
@@ -147,11 +140,6 @@ fn dusk_warning(game: Game) -> Text? {
   if duties.is_empty() { "{last}." } else { "{duties.join(", ")}, and {last}." }
 }
 
-// The chick to warn about.
-fn most_in_danger(game: Game) -> Beak? {
-  Beak.all.filter(beak => is_in_danger(game, beak)).min_by(beak => game.strength(beak))
-}
-
 // Whether the page is advising this chick to cough.
 pub fn should_cough(game: Game, beak: Beak) -> Bool {
   // The advice is never a move that's refused, or one that spoils a word.
@@ -159,7 +147,7 @@ pub fn should_cough(game: Game, beak: Beak) -> Bool {
     game.allows(:cough(beak)) and not game.chick(beak).has_word()
   }
 
-  is_advised = game.ending() is none and (game.letters_left() == 0 or most_in_danger(game) == beak)
+  is_advised = game.ending() is none and (game.letters_left() == 0 or game.most_in_danger() == beak)
   if not is_advised or game.has_fledged(beak) { return false }
   :coughs(count) = need(game, beak) else return false
   prove count <= game.chick(beak).letters.size
@@ -169,7 +157,7 @@ pub fn should_cough(game: Game, beak: Beak) -> Bool {
 
 fn warning(game: Game) -> Text? {
   if dusk_warning(game) is some(warning) { return warning }
-  weakest = try most_in_danger(game)
+  weakest = try game.most_in_danger()
   match need(game, weakest) {
     :digestion =>
       "Digest {game.chick(weakest).letters.upper_ascii()} before {weakest.label} gets too hungry!"

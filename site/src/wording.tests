@@ -52,5 +52,5 @@ test "advice is the same whatever is out of sight" (hidden: List<Letter>, seen: 
 
 test "only the chick that's warned about has its button stand out" {
   game = played("aakk" + "z".repeat(14) + "ss" + "kkkkk", "1212" + "d".repeat(14) + "34")
-  expect is_in_danger(game, :tuck) and Beak.all.filter(beak => should_cough(game, beak)) == [:pip]
+  expect game.is_in_danger(:tuck) and Beak.all.filter(beak => should_cough(game, beak)) == [:pip]
 }
