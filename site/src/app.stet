@@ -28,6 +28,7 @@ fn press_key(event: KeyEvent) {
   chosen = @listener.press(event, keys.commands()) else return
   match chosen {
     :play(move) => session.make_move(move)
+    :skip => session.skip_letters()
     :take_back => session.take_back()
   }
 }

@@ -2,7 +2,8 @@
 import test_tabs { css, wait }
 import time { Date }
 import ./helpers {
-  coughs, message, open_game, play, resume, resume_storm, tally, win_with_a_cough, words,
+  coughs, message, moves_until_heralde, open_game, play, resume, resume_storm, tally,
+  win_with_a_cough, words,
 }
 import ./journal { Nest }
 import ./notation { read_moves }
@@ -131,10 +132,6 @@ test "a cough that leaves a word is advised, and doesn't ease hunger" {
   play(tab, "r4")
   expect tab.name_of(css(".dot .feathers")) == "1 of 6 feathers" and words(tab)[3] == "W"
 }
-
-// These leave no letters, and Dot alone in the nest with HERALDE.
-const moves_until_heralde = "313132242311q3e22w44r412444r33312333e422w14141q"
-  + [11, 14, 7, 12, 4].map(drops => "d".repeat(drops)).join("4")
 
 test "a game that was saved at nightfall reopens, and a cough wins it" {
   tab = resume(moves_until_heralde)

@@ -29,7 +29,7 @@ pub data Serving { letter: Letter, eater: Beak? }
 pub const letters_coming = 3
 
 // A chick with this much strength, or less, is in danger.
-const low_strength = 4
+pub const low_strength = 4
 
 pub type Game {
   pub readonly weather: Weather,

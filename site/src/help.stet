@@ -1,6 +1,7 @@
 // The rules, for the player.
 import widgets/shortcuts
 import ./chick { feathers_from }
+import ./game { low_strength }
 import ./journal { thrifty_drops }
 import ./keys
 import ./modal { Modal }
@@ -26,6 +27,10 @@ pub view Help(on.close) {
         "Every letter that a chick doesn't get makes it hungrier. If its bar empties, the day is lost."
       </li>
       <li><b>"Drop. "</b>"If a letter is no use, let it fall to the grass."</li>
+      <li>
+        <b>"Skip. "</b>
+        "If no chick can take the letter, one press drops the whole run. It stops when a chick can take the robin's letter, when one must be fed within {low_strength} letters, or at the day's last letter. Each skipped letter counts as a drop."
+      </li>
       <li>
         <b>"Cough. "</b>
         "A stuck chick can cough up the last letter that it holds. That takes no time, but counts as a drop. The brood shares {Weather.sunny.coughs} coughs on a sunny day, {Weather.breezy.coughs} on a breezy one and {Weather.stormy.coughs} on a stormy one. After the last letter, the day goes on while coughing and digesting could still fledge all four."

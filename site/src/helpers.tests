@@ -24,6 +24,10 @@ pub const win_with_a_cough = "313132242311q3e22w44r412444r33312333e422w14141bqd4
 pub const moves_until_dusk = "dddddd4321ddddd32d4dd1dd3ed24d1qd3dd421dd3dd21dd3dd4dd23ew1qdd4r"
   + "dd31ddddd3d1ddddddddd3d1qdddddd1d"
 
+// These leave no letters, and Dot alone in the nest with HERALDE.
+pub const moves_until_heralde = "313132242311q3e22w44r412444r33312333e422w14141q"
+  + [11, 14, 7, 12, 4].map(drops => "d".repeat(drops)).join("4")
+
 // Opens a sunny game in which these moves have been made.
 pub fn resume(moves: Str) -> BrowserTab {
   tab = open_game()

@@ -24,9 +24,10 @@ pub table cough_key(beak: Beak) -> Keys {
 }
 
 pub const drop_key: Keys = "d"
+pub const skip_key: Keys = "s"
 pub const take_back_key: Keys = "z"
 
-pub type Action = play(Move) | take_back
+pub type Action = play(Move) | skip | take_back
 
 fn command(action: Action, label: Str, keys: Keys) -> Command<Action> {
   Command { id: action, label, keys }
@@ -40,6 +41,7 @@ pub fn commands() -> List<Command<Action>> {
     + Beak.all.map(beak => command(:play(:cough(beak)), "Cough for {beak.label}", cough_key(beak)))
     + [
       command(:play(:drop), "Drop the letter", drop_key),
+      command(:skip, "Skip unwanted letters", skip_key),
       command(:take_back, "Take back a move", take_back_key),
     ]
 }

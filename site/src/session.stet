@@ -5,6 +5,7 @@ import storage
 import time { Date }
 import ./game { Beak, Game, Move }
 import ./journal { Attempt, Journal, Nest }
+import ./skip { skip }
 import ./song
 import ./wording
 
@@ -132,6 +133,21 @@ pub fn make_move(move: Move) {
   }
 
   if save(next, @attempt.take_backs) { song.sing_last_move(next) }
+}
+
+pub fn skip_letters() {
+  if @is_watching { return }
+  var next = copy @game
+  fallen = skip(edit next) catch stop {
+    @notice = wording.skip_refusal_report(@game, stop)
+    song.sing_refusal()
+    return
+  }
+
+  if save(next, @attempt.take_backs) {
+    @notice = wording.skip_report(next, fallen)
+    song.sing_last_move(next)
+  }
 }
 
 pub fn take_back() {

@@ -3,6 +3,7 @@ import ./chick { Letter }
 import ./game { Beak, Ending, Game, Refusal }
 import ./journal { Nest, Star, thrifty_drops }
 import ./lexicon { listed }
+import ./skip { Stop }
 import ./weather { Weather }
 
 pub fn capital(letter: Letter) -> Text { "{Char(letter)}".upper_ascii() }
@@ -33,6 +34,10 @@ pub fn report(game: Game) -> Text {
   }
 
   with_warning(news, game)
+}
+
+pub fn skip_report(game: Game, fallen: Int) -> Text {
+  with_warning("{fallen.with_noun("letter", "letters")} fell to the grass.", game)
 }
 
 pub fn plan_report(game: Game) -> Text {
@@ -186,6 +191,16 @@ pub fn ending_report(ending: Ending) -> Text {
     :fledged => "All four have fledged!"
     :too_hungry(beak) => "{beak.label} got too hungry."
     :nightfall => "Night fell on the nest."
+  }
+}
+
+pub fn skip_refusal_report(game: Game, stop: Stop) -> Text {
+  letter = in_capitals(game.in_sight().first_items(1))
+  match stop {
+    :no_drop(refusal) => refusal_report(game, refusal)
+    :wanted(beak) => "{beak.label} can take the {letter}, so it can't be skipped."
+    :hungry(beak) => "{beak.label} is hungry, so no letter can be skipped."
+    :last_letter => "{letter} is the last letter, so it can't be skipped."
   }
 }
 
