@@ -57,7 +57,7 @@ h1 { margin: 0 auto 0 0; font-size: clamp(1rem, 4.6vw, 1.6rem); white-space: now
 
 .controls { display: flex; align-items: center; gap: 8px; padding-inline: 4px }
 
-.counts { display: flex; flex-wrap: wrap; gap: 0 16px; margin-right: auto; color: #c5d8bd; font-size: 0.85rem; white-space: nowrap }
+.counts { display: flex; flex-wrap: wrap; gap: 0 16px; margin-right: auto; color: #c5d8bd; font-size: 0.85rem; line-height: 19px; white-space: nowrap }
 .tally { display: contents }
 .coughs { margin: 0 }
 .counts b { color: var(--cream); font-size: 1.05rem; font-variant-numeric: tabular-nums }
@@ -100,6 +100,10 @@ button > kbd {
 
 .drop { min-width: 7.2em; font-weight: 700 }
 
+/* Its width doesn't follow its label, so that no button moves from under a finger. */
+.skip { width: 9.8em; font-weight: 700 }
+.skip[aria-disabled="true"] { pointer-events: auto }
+
 dialog, .outcome { --secondary: #f0e4c8 }
 dialog { background: var(--cream); color: var(--ink) }
 dialog.modal { display: grid; gap: 12px; width: min(560px, 100vw - 16px); padding: 16px 20px 20px }
@@ -113,6 +117,16 @@ dialog.modal { display: grid; gap: 12px; width: min(560px, 100vw - 16px); paddin
   .message { min-height: 2.5em; font-size: min(0.88rem, 4vw) }
   .counts { flex-direction: column; font-size: 0.72rem; line-height: 14px }
   .counts b { font-size: 0.8rem; line-height: 1 }
+}
+
+/* The row under the cards is too short for full-sized buttons. */
+@media (width < 520px), (width >= 600px) and (width < 1040px) and (height < 540px) {
+  .controls { gap: 4px; padding-inline: 2px }
+  .counts { flex: none }
+  .controls :is(.drop, .skip) { min-width: 0; padding-inline: 2px; font-size: 0.85rem }
+  :is(.drop, .skip) > svg { display: none }
+  .controls .drop { flex: none; width: 4.8em }
+  .controls .skip { flex: 0 1 7.2em; width: 0; line-height: 1.1; white-space: normal }
 }
 
 /* A phone on its side has no room under the scene, so the deck goes beside it. */

@@ -1,5 +1,7 @@
 import test_tabs { BrowserTab, css, wait }
-import ./helpers { message, open_game, play, resume, resume_storm, tally, win_with_a_cough, words }
+import ./helpers {
+  before_a_long_run, message, open_game, play, resume, resume_storm, tally, win_with_a_cough, words,
+}
 import ./scene/layout { Layout }
 
 with test_tabs
@@ -120,7 +122,7 @@ fn expect_to_fit_phones(tab: BrowserTab) {
     tab.resize(width, height)
     wait(1s)
     expect not tab.overflows_horizontally(
-      css("html, main > header, .controls, .message, .digested, .strength, .flown")
+      css("html, main > header, .controls, .message, .digested, .strength, .flown, .skip > span")
     )
     boxes = tab.bounding_boxes(css("canvas, .message, .counts, .digested, main button"))
     for i, box in boxes {
@@ -130,11 +132,21 @@ fn expect_to_fit_phones(tab: BrowserTab) {
     }
 
     expect tab.bounding_boxes(css(".moves button, .controls button")).all(box => box.height >= 32.0)
+    expect tab.bounding_box(css(".controls")).height < 50.0
   }
 }
 
 test "a phone needs no scrolling, upright or on its side, in play, at either ending or in the plan" {
-  tab = resume(each("", "313132242311q3e22", win_with_a_cough, "d".repeat(20)))
+  tab = resume(
+    each(
+      "",
+      "313132242311q3e22",
+      "34334412122312",
+      before_a_long_run,
+      win_with_a_cough,
+      "d".repeat(20),
+    )
+  )
   expect_to_fit_phones(tab)
   if tab.count(css(".outcome")) == 1 {
     tab.click("Watch the robin's plan")

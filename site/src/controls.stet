@@ -3,7 +3,8 @@ import icons { Icon }
 import widgets/dialog
 import ./keys
 import ./session
-import ./wording { capital }
+import ./skip
+import ./wording { capital, skip_label }
 
 pub fn ask_to_start_again() {
   is_sure = await dialog.confirm(
@@ -41,6 +42,7 @@ pub view Controls() {
 
 view Buttons() {
   game = session.game
+  preview = skip.preview(game)
 
   <button
     aria-label="Start again"
@@ -65,5 +67,14 @@ view Buttons() {
   >
     <Icon name={icons.arrow_down_to_line}/>"Drop {game.letter().map(capital) else ""}"
     <kbd>{keys.drop_key}</kbd>
+  </button>
+  <button
+    class="skip"
+    aria-label={skip_label(preview)}
+    aria-disabled={preview == :refused}
+    on.click={session.skip_letters()}
+  >
+    <Icon name={icons.chevrons_down}/><span>{skip_label(preview)}</span>
+    <kbd>{keys.skip_key}</kbd>
   </button>
 }

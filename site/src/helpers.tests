@@ -28,6 +28,9 @@ pub const moves_until_dusk = "dddddd4321ddddd32d4dd1dd3ed24d1qd3dd421dd3dd21dd3d
 pub const moves_until_heralde = "313132242311q3e22w44r412444r33312333e422w14141q"
   + [11, 14, 7, 12, 4].map(drops => "d".repeat(drops)).join("4")
 
+// After these, a skip drops 16 letters, which is the most that it ever can.
+pub const before_a_long_run = "3133124344r1d3222144d2e4dd3413dr31qd43d2dded4w4"
+
 // Opens a sunny game in which these moves have been made.
 pub fn resume(moves: Str) -> BrowserTab {
   tab = open_game()

@@ -1,5 +1,6 @@
 // A skip drops a run of letters that no chick can take. It's no move of its own, but only drops, so
 // it's scored, saved and taken back as they are.
+import ./chick { Letter }
 import ./game { Beak, Game, Refusal }
 
 // Why a skip goes no further, or can't begin.
@@ -23,4 +24,13 @@ pub fn skip(edit game: Game) -> Int {
   }
 
   count
+}
+
+// What the player may know of a skip before making it.
+pub type Preview = refused | stops_at(Letter) | out_of_sight
+
+pub fn preview(game: Game) -> Preview {
+  var after = copy game
+  fallen = skip(edit after) catch _ { return :refused }
+  if game.in_sight().get(fallen) is some(letter) { :stops_at(letter) } else { :out_of_sight }
 }

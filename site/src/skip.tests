@@ -83,3 +83,14 @@ test "all through a day, a skip is the same as pressing Drop until there's a rea
     game.play(moves.get(rng.below(moves.size + 1)) else :drop)
   }
 }
+
+test "the preview names a letter only as far as the third that's coming" {
+  expect preview(wanting_a_u("uz")) == :refused
+  expect preview(wanting_a_u("zzzuz")) == :stops_at('u')
+  expect preview(wanting_a_u("zzzzuz")) == :out_of_sight
+}
+
+test "the preview is the same whatever is out of sight" (seen: [Letter; 4], hidden: List<Letter>) {
+  expect preview(wanting_a_u("{seen.as_str()}{hidden.as_str()}k"))
+    == preview(wanting_a_u("{seen.as_str()}{"u".repeat(hidden.size + 1)}"))
+}

@@ -3,7 +3,7 @@ import ./chick { Letter }
 import ./game { Beak, Ending, Game, Refusal }
 import ./journal { Nest, Star, thrifty_drops }
 import ./lexicon { listed }
-import ./skip { Stop }
+import ./skip { Preview, Stop }
 import ./weather { Weather }
 
 pub fn capital(letter: Letter) -> Text { "{Char(letter)}".upper_ascii() }
@@ -34,6 +34,12 @@ pub fn report(game: Game) -> Text {
   }
 
   with_warning(news, game)
+}
+
+pub table skip_label(preview: Preview) -> Text {
+  :refused          => "Skip"
+  :stops_at(letter) => "Skip to {capital(letter)}"
+  :out_of_sight     => "Skip ahead"
 }
 
 pub fn skip_report(game: Game, fallen: Int) -> Text {
