@@ -15,8 +15,9 @@ pub const digesting_seconds = 1.1
 // waits to fall.
 pub data Toss { letter: Letter, source: Source, from: Point, target: Target, age: F64 = 0.0 }
 
-// `turn` is how many of the day's letters came before this one.
-pub type Source = supply(turn: Int) | cough(Beak)
+// `turn` is how many of the day's letters came before this one. A letter from `skip` fell before
+// the robin could hold it.
+pub type Source = supply(turn: Int) | skip | cough(Beak)
 pub type Target = beak(Beak) | grass(Int)
 
 pub fn Toss.progress(self) -> F64 {
@@ -153,26 +154,52 @@ fn Motion.notice_servings(edit self, game: Game, layout: Layout) {
       from,
       target,
     })
-
-    @letter_offset = Point { x: 0.0, y: 0.0 }
-    @slide = 1.0
+  } else if change > 1 and could_be_skip(game, change) {
+    @spill_skipped(game, layout, change)
   } else {
     // The game has gone back, or has jumped ahead, so the letters in the air no longer belong.
     @tosses.clear()
+    return
+  }
+
+  @letter_offset = Point { x: 0.0, y: 0.0 }
+  @slide = 1.0
+}
+
+// A skip shows only as several drops at once, after which the day goes on.
+fn could_be_skip(game: Game, count: Int) -> Bool {
+  game.ending() is none and game.moves.last_items(count).all(move => move == :drop)
+}
+
+fn Motion.spill_skipped(edit self, game: Game, layout: Layout, count: Int) {
+  dropped = game.dropped()
+  for i, letter in dropped.last_items(count) {
+    place = dropped.size - count + i
+    @tosses.push(Toss {
+      letter,
+      source: if i == 0 { :supply(game.served.size - count) } else { :skip },
+      from: waiting_point(layout, i, place),
+      target: :grass(place),
+    })
   }
 }
 
-// They're let go one after another. Those that weren't in sight fall from above the leaves.
+// Where a letter falls from, if `ahead` letters were before it. Those that weren't in sight fall
+// from above the leaves, straight to their `place` in the grass.
+fn waiting_point(layout: Layout, ahead: Int, place: Int) -> Point {
+  if ahead <= letters_coming {
+    layout.queue(F64(ahead))
+  } else {
+    Point { x: layout.litter(place).x, y: -40.0 }
+  }
+}
+
+// They're let go one after another.
 fn Motion.spill_leftovers(edit self, game: Game, layout: Layout) {
   (drop_count, leftovers) = (game.dropped().size, game.leftovers())
   for i, letter in leftovers {
     place = drop_count + i
-    from = if i <= letters_coming {
-      layout.queue(F64(i))
-    } else {
-      Point { x: layout.litter(place).x, y: -40.0 }
-    }
-
+    from = waiting_point(layout, i, place)
     age = -spilling_seconds * F64(i) / F64(leftovers.size)
     @tosses.push(Toss {
       letter,

@@ -1,6 +1,9 @@
 import ../day { Day }
 import ../game { Move }
+import ../helpers { before_a_long_run }
+import ../skip { skip }
 import ../weather { Weather }
+import ./reading { sunny_game }
 
 const scene = Layout(800.0, 470.0)
 
@@ -127,7 +130,29 @@ test "a cough and a serving between two frames each fall from the right place" {
   }
 }
 
-type Step = drop | feed(Beak) | cough(Beak) | take_back | frame
+test "a skip's letters all fall from where they waited, and land within a second" {
+  var game = sunny_game(before_a_long_run), motion = Motion {}
+  motion.run(game, 60)
+  expect skip(edit game) == 16
+  motion.run(game, 1)
+  expect motion.tosses.map(toss => toss.letter) == game.dropped()[10..]
+  for i, toss in motion.tosses {
+    expect toss.target == :grass(10 + i)
+    expect if i < 4 { toss.from == scene.queue(F64(i)) } else { toss.from.y < 0.0 }
+  }
+
+  motion.run(game, 59)
+  expect motion.tosses.is_empty()
+}
+
+test "coming back from the robin's plan to a lost game drops nothing again" {
+  var motion = Motion {}
+  motion.run(sunny_game("31"), 60)
+  motion.run(sunny_game("d".repeat(20)), 1)
+  expect motion.tosses.is_empty()
+}
+
+type Step = drop | skip | feed(Beak) | cough(Beak) | take_back | frame
 
 test "whatever happens between frames, only dropped letters fall, and they land within a second" (
   steps: List<Step>,
@@ -137,6 +162,7 @@ test "whatever happens between frames, only dropped letters fall, and they land 
   for step in steps {
     match step {
       :drop => game = day.after(game.moves + [Move.drop])
+      :skip => _ = skip(edit game) catch _ { 0 }
       :feed(beak) => game = day.after(game.moves + [Move.feed(beak)])
       :cough(beak) => game = day.after(game.moves + [Move.cough(beak)])
       :take_back => game = day.after(game.moves[..max(game.moves.size - 1, 0)])

@@ -147,6 +147,7 @@ fn Picture.draw_tosses(self, pen: Pen) {
     is_leftover = toss.source is :supply(turn) and turn >= @game.served.size
     first_size = match toss.source {
       :supply(turn) => if turn > @game.served.size { coming_size } else { held_size }
+      :skip => coming_size
       :cough(_) => coughed_size
     }
 

@@ -1,5 +1,5 @@
 import test_tabs { wait }
-import ../helpers { moves_until_dusk, play, win_with_a_cough, winning_moves }
+import ../helpers { before_a_long_run, moves_until_dusk, play, win_with_a_cough, winning_moves }
 import ./reading { Reader, sunny_game }
 
 with test_tabs
@@ -40,6 +40,21 @@ test "all of a wasteful day's dropped letters can be read in the grass, in the o
   reader.tab.resize(390, 700, pixel_ratio: 2.0)
   wait(1s)
   expect grass(reader, 59) == dropped
+}
+
+test "after a skip, its letters can be read in the grass" {
+  set_time_limit(180s)
+  reader = Reader()
+  for (moves, fallen) in [
+    ("34334412122312", "TIR"),
+    ("243143114", "RR"),
+    (before_a_long_run, "NBBAOHVERR" + "RNOOWSMAEALTTNUU"),
+  ] {
+    reader.show(sunny_game(moves))
+    play(reader.tab, "s")
+    wait(1500ms)
+    expect grass(reader, fallen.size) == fallen
+  }
 }
 
 const leftovers = "RNOOWSMAEALTTNUULORTWIGNLNACOEDADAEALCSTOESPREROUT"
