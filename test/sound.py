@@ -2,7 +2,7 @@
 """Listens to the built page in a real Chromium. `stet test --scripts` runs it."""
 import time
 
-from chromium import SiteTest, run_tests
+from chromium import TALLY, Browser, SiteTest, run_tests
 
 # This taps whatever the page sends to the speakers. At this sample rate an ear remembers the last
 # four seconds, so a busy machine doesn't miss a chirp.
@@ -26,6 +26,22 @@ window.AudioContext = class extends AudioContext {
     return samples.some(sample => Math.abs(sample) > 0.01)
   }
 }
+
+window.note_count = 0
+window.OscillatorNode = class extends OscillatorNode {
+  start(time) {
+    super.start(time)
+    window.note_count += 1
+  }
+}
+"""
+
+# A new tab then opens a nest whose letters are known, whatever today's date is.
+CHOOSE_NEST = """
+localStorage.choice = JSON.stringify({
+  made_on: new Date().toLocaleDateString("sv"),
+  nest: { date: "2027-03-01", weather: "sunny" },
+})
 """
 
 
@@ -71,6 +87,17 @@ class Sound(SiteTest):
         self.expect_silence("2")
         self.toggle_sound()
         self.expect_chirp("3")
+
+    def test_a_skip_makes_the_one_note_of_a_drop(self):
+        self.browser.evaluate(CHOOSE_NEST)
+        self.browser = Browser(self.browser.process, self.address)
+        self.toggle_sound()
+        self.browser.play("34334412122312")
+        self.browser.evaluate(WIRETAP)
+        self.toggle_sound()
+        self.expect_chirp("s")
+        self.assertIn("3 dropped", self.browser.evaluate(TALLY))
+        self.assertEqual(self.browser.evaluate("note_count"), 1)
 
     def test_the_next_move_brings_back_a_suspended_sound(self):
         self.expect_chirp("1")
