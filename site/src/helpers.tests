@@ -51,8 +51,8 @@ pub fn resume_storm(moves: Str) -> BrowserTab {
   tab
 }
 
-// Presses keys. 1 to 4 feed a chick, q, w, e and r digest, x, c, v and b cough, d drops and z takes
-// back.
+// Presses keys. 1 to 4 feed a chick, q, w, e and r digest, x, c, v and b cough, d drops, s skips
+// and z takes back.
 pub fn play(tab: BrowserTab, keys: Str) {
   for key in keys.chars { tab.press("{key}") }
 }

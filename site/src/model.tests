@@ -63,11 +63,20 @@ fn Model.after(self, key: u8) -> Model? {
   next
 }
 
+fn Model.can_skip(self) -> Bool {
+  not @is_over()
+    and "1234".bytes.all(key => @after(key) is none)
+    and @chicks.all(chick => chick.feathers >= 4 or 20 - chick.hunger > 4)
+    and @served < supply.size - 1
+}
+
 // The history has the model after each move that hasn't been taken back.
 fn press(edit history: List<Model>, key: u8) {
   now = copy history[history.size - 1]
   if key == 'z' {
     if history.size > 1 and not now.is_won() { _ = history.pop() }
+  } else if key == 's' {
+    while history[history.size - 1].can_skip() { press(edit history, 'd') }
   } else if now.after(key) is some(next) {
     history.push(next)
   }
@@ -78,6 +87,15 @@ fn expect_to_show(tab: BrowserTab, model: Model) {
   expect tally(tab) == "{supply.size - model.served} {unserved}, {model.dropped} dropped"
   expect tab.texts(css(".coughs b")) == ["{model.coughs}"]
   expect (tab.count(css(".outcome")) == 1) == model.is_over()
+  var skipped: List<Model> = [model]
+  press(edit skipped, 's')
+  label = match skipped.size - 1 {
+    0 => "Skip"
+    1..=3 => "Skip to {Char(supply.upper_ascii()[model.served + skipped.size - 1])}"
+    else => "Skip ahead"
+  }
+
+  expect tab.texts(css(".skip span")) == [label]
   if model.is_over() { return }
   in_nest = model.chicks.filter(chick => chick.feathers < 4)
   expect words(tab) == in_nest.map(chick => chick.letters.upper_ascii())
@@ -93,7 +111,9 @@ test "two tabs both show what a plain model of the rules does" {
   set_time_limit(180s)
 
   // Random keys seldom spell a word, so a session begins part of the way through a winning game.
-  opening = winning_moves[..each(0, 12, 20, 33, 43, 49)]
+  // The last begins where the chicks are hard to please.
+  openings = [0, 12, 20, 33, 43, 49].map(size => winning_moves[..size]) + ["34334412122312"]
+  opening = openings[each(0..7)]
   var history: List<Model> = [Model {}]
   for key in opening.bytes { press(edit history, key) }
   tabs = [resume(opening), open_game()]
@@ -101,7 +121,10 @@ test "two tabs both show what a plain model of the rules does" {
   for _ in 0..42 {
     tab = tabs[rng.below(2)]
     if rng.chance(0.05) { tab.reload() }
-    key = "1234qwerxcvbdz"[rng.below(14)]
+
+    // A skip is seldom allowed, so it's pressed more often when it is.
+    is_skip = history[history.size - 1].can_skip() and rng.chance(0.5)
+    key: u8 = if is_skip { 's' } else { "1234qwerxcvbdzs"[rng.below(15)] }
     tab.press("{Char(key)}")
     press(edit history, key)
     for watcher in tabs { expect_to_show(watcher, history[history.size - 1]) }
