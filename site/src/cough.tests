@@ -133,6 +133,21 @@ test "a cough that leaves a word is advised, and doesn't ease hunger" {
   expect tab.name_of(css(".dot .feathers")) == "1 of 6 feathers" and words(tab)[3] == "W"
 }
 
+test "a hungry chick is told to digest first, unless its word can take a letter in time" {
+  tab = resume_storm("243122424433r4143")
+  expect words(tab)[1] == "BEAR" and tab.texts(css(".tuck .strength b")) == ["4"]
+  expect tab.name_of(css("canvas")) == "The robin holds A. Next come W H A."
+  expect message(tab).ends_with(". Digest BEAR first, so that Tuck can eat in time!")
+  expect tab.count(css(".advised")) == 0
+  play(tab, "w")
+  expect message(tab) == "Tuck digested BEAR. Tuck needs one of the next 4 letters!"
+  expect tab.name_of(css(".tuck .feathers")) == "2 of 6 feathers"
+
+  other = resume_storm("4321d434421312d31b")
+  expect words(other)[3] == "BAR"
+  expect message(other).ends_with(". Dot needs one of the next 4 letters!")
+}
+
 test "a game that was saved at nightfall reopens, and a cough wins it" {
   tab = resume(moves_until_heralde)
   expect words(tab) == ["HERALDE"] and message(tab) == "T fell to the grass. Dot must cough once."

@@ -87,7 +87,8 @@ fn cough_report(game: Game, beak: Beak) -> Text {
   if game.chick(beak).has_word() { "{news} {meal_report(game, beak)}" } else { news }
 }
 
-type Need = digestion | letter(within: Int) | coughs(count: Int)
+// A chick needs `digestion` to fledge, and `room` to eat again.
+type Need = digestion | room | letter(within: Int) | coughs(count: Int)
 
 // What a chick in the nest needs next, while the day goes on.
 fn need(game: Game, beak: Beak) -> Need {
@@ -97,16 +98,17 @@ fn need(game: Game, beak: Beak) -> Need {
   spec deadline = min(game.weather.patience - chick.hunger, game.letters_left())
   spec is_in_sight = 1 <= deadline <= 4
   spec offered = game.in_sight().first_items(deadline)
+  spec can_take_one = any letter in offered { chick.accepts(letter) }
 
   // A chick asks for a letter only if it can't fledge without one. Its deadline is a letter that
   // will really come, and is its last chance. If it's stuck on all of those, and they're all in
-  // sight, it asks for the fewest coughs that would free it.
+  // sight, it asks to digest its word or, if it has none, for the fewest coughs that would free it.
   claim if game.ending() is none and not game.has_fledged(beak) {
     match result {
       :digestion => can_fledge
-      :letter(within) => not can_fledge
-        and 1 <= within == deadline
-        and (not is_in_sight or chick.could_go_on(0, offered))
+      :room => not can_fledge and is_in_sight and not can_take_one and game.allows(:digest(beak))
+      :letter(within) =>
+        not can_fledge and 1 <= within == deadline and (not is_in_sight or can_take_one)
       :coughs(count) => not can_fledge
         and count >= 1
         and if game.letters_left() == 0 {
@@ -126,8 +128,10 @@ fn need(game: Game, beak: Beak) -> Need {
 
   within = min(game.strength(beak), game.letters_left())
   if within > game.in_sight().size { return :letter(within) }
-  count = game.chick(beak).coughs_to_go_on(game.in_sight()[..within])
-  if count == 0 { :letter(within) } else { :coughs(count) }
+  in_time = game.in_sight()[..within].list()
+  if in_time.any(letter => game.chick(beak).accepts(letter)) { return :letter(within) }
+  if game.chick(beak).has_word() { return :room }
+  :coughs(game.chick(beak).coughs_to_go_on(in_time))
 }
 
 table times(count: Int) -> Text {
@@ -169,9 +173,10 @@ pub fn should_cough(game: Game, beak: Beak) -> Bool {
 fn warning(game: Game) -> Text? {
   if dusk_warning(game) is some(warning) { return warning }
   weakest = try game.most_in_danger()
+  word = game.chick(weakest).letters.upper_ascii()
   match need(game, weakest) {
-    :digestion =>
-      "Digest {game.chick(weakest).letters.upper_ascii()} before {weakest.label} gets too hungry!"
+    :digestion => "Digest {word} before {weakest.label} gets too hungry!"
+    :room => "Digest {word} first, so that {weakest.label} can eat in time!"
     :letter(1) => "{weakest.label} needs this very letter!"
     :letter(within) => "{weakest.label} needs one of the next {within} letters!"
     :coughs(count) => cough_advice(weakest, count, game.coughs_left())

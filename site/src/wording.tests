@@ -42,6 +42,21 @@ test "advice counts only the letters before the deadline" {
   expect warning(with_pip_stuck(1, "ik")) == "Pip needs this very letter!"
 }
 
+// Pip holds ELK, which only an S can follow. The others aren't hungry, and `coming` is next.
+fn with_pip_on_a_word(within: Int, coming: Str) -> Game {
+  drops = "d".repeat(9 - within)
+  played("elkzzzzzzzzsss" + "z".repeat(drops.size) + coming, "111dddddddd234{drops}")
+}
+
+test "a chick is told to digest first just if it can take no letter before its deadline" {
+  digest_first = "Digest ELK first, so that Pip can eat in time!"
+  expect warning(with_pip_on_a_word(4, "kkksk")) == "Pip needs one of the next 4 letters!"
+  expect warning(with_pip_on_a_word(4, "kkkks")) == digest_first
+  expect warning(with_pip_on_a_word(3, "kkksk")) == digest_first
+  expect warning(with_pip_on_a_word(1, "ks")) == digest_first
+  expect warning(with_pip_on_a_word(5, "kkkkk")) is none
+}
+
 test "advice is the same whatever is out of sight" (hidden: List<Letter>, seen: [Letter; 4]) {
   for within in 1..=6 {
     game = with_pip_stuck(within, "{seen.as_str()}{hidden.as_str()}i")
