@@ -40,7 +40,7 @@ pub type Game {
   // A coughed letter falls later than it was served, so the grass has an order of its own.
   fallen: List<Letter>,
 }
-  // The letters are served in order, and none is skipped or served twice.
+  // The letters are served in order, and none is left out or served twice.
   claim @served.size <= @supply.size
   claim every i, serving in @served { serving.letter == @supply[i] }
   // Each chick has exactly the letters that were served to it and that it hasn't coughed up.

@@ -2,7 +2,6 @@ import random
 import ./chick { Letter }
 import ./day { Day }
 import ./game { Move }
-import ./lexicon { listed }
 import ./notation { read_moves }
 import ./weather { Weather }
 
