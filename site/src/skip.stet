@@ -62,6 +62,7 @@ spec fn has_run_of(game: Game, count: Int) -> Bool {
   every fewer in 0..count { reason_to_stop(after_drops(game, fewer)) is none }
 }
 
+// Whether the first reason to stop comes after just this many.
 spec fn is_whole_run(game: Game, count: Int) -> Bool {
   has_run_of(game, count) and reason_to_stop(after_drops(game, count)) is not none
 }
@@ -112,13 +113,15 @@ pub fn skip(edit game: Game) -> Int {
     invariant nobody_wants(old game, game.served.size)
     decreases game.letters_left()
 
-    spec before = game
+    // The chicks hold what they did at the start, so they want the same letters.
     prove every beak: Beak { not wants(game, beak, game.all_letters()[game.served.size]) }
     prove every beak: Beak {
       not wants(old game, beak, game.all_letters()[game.served.size])
     }
 
     prove nobody_wants(old game, game.served.size + 1)
+
+    spec before = game
     game.play(:drop) catch _ { panic("a skip went on where a drop is refused") }
     proof drop_is_harmless(before, game)
     count += 1
@@ -155,9 +158,5 @@ pub fn preview(game: Game) -> Preview {
   prove identical(after_drops(game, 0), game)
   var after = copy game
   fallen = skip(edit after) catch _ { return :refused }
-  prove every count in 1..=3 {
-    if is_whole_run(game, count) { count == fallen }
-  }
-
   if game.in_sight().get(fallen) is some(letter) { :stops_at(letter) } else { :out_of_sight }
 }

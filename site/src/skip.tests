@@ -1,7 +1,9 @@
 import random
+import time { Date }
 import ./chick { Letter }
 import ./day { Day }
 import ./game { Move }
+import ./journal { Nest }
 import ./notation { read_moves }
 import ./weather { Weather }
 
@@ -49,7 +51,13 @@ test "of several reasons to stop, the first is given" {
     == :no_drop(:day_is_over)
 }
 
-// The ticket's three reasons to stop, from the word list and the chicks' own figures.
+test "in a storm too, the skipped letters lie in the grass in order" {
+  day = Nest { date: Date { year: 2027, month: 3, day: 1 }, weather: :stormy }.day()
+  var game = day.after(read_moves("2413132221434423"))
+  expect skip(edit game) == 2 and game.in_grass().as_str() == "aw"
+}
+
+// The three reasons to stop, from the word list and the chicks' own figures.
 fn plainly_stops(game: Game) -> Bool {
   letter = game.letter() else return true
   game.ending() is not none or game.coming().is_empty() or Beak.all.any(beak => {

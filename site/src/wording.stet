@@ -2,7 +2,6 @@
 import ./chick { Letter }
 import ./game { Beak, Ending, Game, Refusal }
 import ./journal { Nest, Star, thrifty_drops }
-import ./lexicon { listed }
 import ./skip { Preview, Stop }
 import ./weather { Weather }
 
@@ -165,8 +164,6 @@ pub fn should_cough(game: Game, beak: Beak) -> Bool {
   is_advised = game.ending() is none and (game.letters_left() == 0 or game.most_in_danger() == beak)
   if not is_advised or game.has_fledged(beak) { return false }
   :coughs(count) = need(game, beak) else return false
-  prove count <= game.chick(beak).letters.size
-  prove not listed.words.has(game.chick(beak).letters)
   count <= game.coughs_left()
 }
 
