@@ -60,7 +60,7 @@ h1 { margin: 0 auto 0 0; font-size: clamp(1rem, 4.6vw, 1.6rem); white-space: now
 .counts { display: flex; flex-wrap: wrap; gap: 0 16px; margin-right: auto; color: #c5d8bd; font-size: 0.85rem; line-height: 19px; white-space: nowrap }
 .tally { display: contents }
 .coughs { margin: 0 }
-.counts b { color: var(--cream); font-size: 1.05rem; font-variant-numeric: tabular-nums }
+.counts b { color: var(--cream); font-size: 1.05rem; line-height: 1; font-variant-numeric: tabular-nums }
 
 :is(.controls, main > header) button {
   height: 40px;
@@ -116,7 +116,7 @@ dialog.modal { display: grid; gap: 12px; width: min(560px, 100vw - 16px); paddin
   .deck { gap: 4px; padding-bottom: 6px }
   .message { min-height: 2.5em; font-size: min(0.88rem, 4vw) }
   .counts { flex-direction: column; font-size: 0.72rem; line-height: 14px }
-  .counts b { font-size: 0.8rem; line-height: 1 }
+  .counts b { font-size: 0.8rem }
 }
 
 /* The row under the cards is too short for full-sized buttons. */
