@@ -67,3 +67,88 @@ keys, from a new game.
 - 37 games with long messages or many words, at 320 by 640 and 844 by 390. None needed scrolling.
 
 Sound, touch, dragging, midnight, crashes and other browsers weren't tried.
+
+## 2027-01-09, a second review, at b7a3fd1
+
+The code is as it was, so the two bugs above are still open. This review looked where that one
+didn't, and found six more. All were seen in the built page, in Chromium. "On a phone" means with
+Chromium's emulation of a touch screen. Today is 2027-01-09, unless another date is given.
+
+### Bugs, worst first
+
+1. **A double click on a dialog's button also feeds the chick behind it.**
+   - Input: at 1280 by 800, open the calendar and double-click "Jan 8". Or, at 1920 by 1000, play
+     `12`, press Start again, and double-click Cancel.
+   - Right answer: Jan 8 opens with no move made, and Cancel leaves the game as it was. The player
+     pressed only the dialog's button, and never chose a chick.
+   - What it did: Jan 8 opened with D already in Tuck. After Cancel, Moss had R, and still did after
+     a reload. Taking the move back costs the third star, unless the day is started again.
+   - It happened on 7 of the calendar's 14 dates at 1280 by 800, on all 14 at 1920 by 1000, and on 4
+     with a double tap on a phone at 390 by 844. "Yes, start again" did it too, at 1920 by 1000.
+
+2. **What "Copy result" says can't be read, even when the copy has failed.**
+   - Input: win any day, and press Copy result. On 2027-03-01, the sunny nest is won by
+     `313132242311q3e22w44r412444r33312333e422w14141q44r`. Then deny the site the clipboard, and
+     press it again.
+   - Right answer: the player can read "Copied. It gives away none of your words.", or "This browser
+     wouldn't copy it." Nothing else says which happened.
+   - What it did: it showed a box that looks empty. The words are cream (#fff8e7) on white, or on
+     pale pink (#ffebe8) for the failure. It's so on a desktop and a phone, in light and dark mode.
+     The text that's copied is right.
+
+3. **Dragging a letter onto the top of the pile in the grass feeds a chick.**
+   - Input: on a phone at 390 by 844, in the sunny nest of 2027-01-07, play
+     `123413331e443212d3dddd4dddd333edxdd1c22dd1ddd4ddddddd2w222wdxx1dddbddd4ddddddd4ddd`. The 46
+     fallen letters lie in three rows. Drag the robin's D onto the T near the left of the top row.
+   - Right answer: the D is dropped, as it is on the row below. README.md says that dragging to the
+     grass drops a letter, and the page has just said that the last of this row "fell to the grass".
+   - What it did: it fed Pip, and said "Pip has SMOLD." Under a chick that has fledged, it says "Pip
+     has already flown", and drops nothing. At this size, the third row begins with the 39th drop.
+
+4. **With a touch screen, the two promised phone layouts don't quite fit.** Buttons are bigger there
+   than in a window of the same size with a mouse, where the first of these inputs fits.
+   - Input: on a phone at 320 by 640, choose "Dec 28, 2026". Or, at 844 by 390, open the game of the
+     test "a phone needs no scrolling with five words on a card, and a long message".
+   - Right answer: README.md says that nothing needs scrolling at either size.
+   - What it did: the first page is 345 pixels wide, and more than half of How to play is off the
+     screen. Even with "Today" it's 324 wide. In the second, Drop and Skip end 7 pixels below the
+     screen. These were measured with DejaVu Sans, and a phone's own font may differ.
+
+5. **If the page is hidden in a frame, it panics, and the scene never moves again.** This needs
+   another page of the same site to embed the game, so no player meets it today.
+   - Input: put the game in an `<iframe>`, give that `display: none` for a second, and show it
+     again. Press Feed on Pip's card. A window that's a few pixels wide gives the error too.
+   - Right answer: the scene goes on showing the game.
+   - What it did: it said "Something went wrong." The buttons still made moves, but the canvas
+     stayed as it was, with the old letters in the robin's beak and the bubbles.
+
+6. **In a light high-contrast theme, the Sound button can't be seen.**
+   - Input: open the page with `forced-colors: active` and a light scheme. Sound is on at first.
+   - Right answer: it shows, as the buttons beside it do.
+   - What it did: its icon is cream on white, with no border to be seen.
+
+### For the owner to decide
+
+- **Should the page fit a phone whose browser shows its own bars?** The promised 844 by 390 is a
+  whole screen. On a phone at 844 by 340, or upright at 375 by 553, the row with Drop, Skip and Take
+  back is almost all off the screen. At 568 by 320, so is every move's button. The page does scroll.
+- **Should the chosen nest outlast a killed browser?** Win the sunny nest, press Play Breezy, make a
+  few moves, and kill the browser. It reopens on the sunny nest. The breezy game is still saved.
+
+### What was tried, and held
+
+- Taps and drags by finger and mouse: a long press, a cancelled touch, a second finger, a second
+  mouse button, letting go off the canvas, and turning the phone during a drag.
+- Midnight in three time zones, at a new year, before a leap day and as the clocks change. The
+  calendar in five other locales.
+- Killing the browser after a win, with two tabs open, and with the clock set back. A move made
+  before the crash's losses were put back didn't replace the won game. No game or star was lost.
+- Blocked storage, which gets a warning, and coming back by Back after another tab had played on.
+- Sound after a first tap or drag, turned off in another tab, and in a browser that has none.
+- The robin's whole plan, with taps and keys meanwhile, which left the saved game alone. Changing
+  nests 120 times, which grew the heap by about 1 MB, mostly in the first 40.
+- 54 whole games on a phone at the two promised sizes, in which Skip never went below the screen.
+  Each dialog at both sizes, in dark mode.
+
+Real phones, screen readers and other browsers weren't tried. As the issue asked, README.md's
+account of what's proved wasn't checked again.
