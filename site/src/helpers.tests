@@ -2,12 +2,23 @@
 //
 //     s t t e o s t a o r r n k a t i r c r b r a b a l m i a o n d h r k v e e r r o n
 import codec
+import json
 import sha256
 import test_tabs { BrowserTab, css, open_blank_tab }
 
 // Tests paint the canvas without a GPU, so they're much quicker with few frames.
 pub fn open_game() -> BrowserTab {
   tab = open_blank_tab()
+  tab.set_frame_rate(2)
+  tab.visit("/")
+  tab
+}
+
+// A phone has a touch screen, on which Stet's look makes the buttons bigger.
+pub fn open_phone(width: Int, height: Int) -> BrowserTab {
+  tab = open_blank_tab()
+  tab.add_touch_screen()
+  tab.resize(width, height)
   tab.set_frame_rate(2)
   tab.visit("/")
   tab
@@ -41,14 +52,19 @@ pub fn resume(moves: Str) -> BrowserTab {
 // Opens a stormy game in which these moves have been made.
 pub fn resume_storm(moves: Str) -> BrowserTab {
   tab = open_game()
-  tab.store(:unsent, "journal", `{"attempts":{"2027-03-01 stormy":{"moves":"` + moves + `"}}}`)
+  load(tab, "2027-03-01", "stormy", moves)
+  tab
+}
+
+// Reloads the tab at this nest, with these moves made there and none at any other.
+pub fn load(tab: BrowserTab, date: Str, weather: Str, moves: Str) {
+  tab.store(:unsent, "journal", `{"attempts":{"` + "{date} {weather}" + `":{"moves":"` + moves + `"}}}`)
   tab.store(
     :local,
     "choice",
-    `{"made_on":"2027-03-01","nest":{"date":"2027-03-01","weather":"stormy"}}`,
+    json.fill(`{"made_on":"2027-03-01","nest":{"date":?,"weather":?}}`, date, weather),
   )
   tab.reload()
-  tab
 }
 
 // Presses keys. 1 to 4 feed a chick, q, w, e and r digest, x, c, v and b cough, d drops, s skips
