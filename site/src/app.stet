@@ -5,6 +5,7 @@ import widgets/toasts
 import ./calendar { Calendar, date_label, weather_icon }
 import ./card { Card }
 import ./controls { Controls }
+import ./double_press
 import ./game { Beak }
 import ./help { Help }
 import ./keys
@@ -34,7 +35,7 @@ fn press_key(event: KeyEvent) {
 }
 
 view Page() {
-  <main class="light" on.keydown={press_key(event)}>
+  <main class="light" on.keydown={press_key(event)} on.pointerup={double_press.note_release_elsewhere(event)}>
     <Header/>
     <div class="stage"><Stage key={session.nest}/></div>
     <div class="deck">

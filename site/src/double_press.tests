@@ -174,3 +174,29 @@ test "a double press outside a dialog only closes it, whatever lies behind" {
     wait(600ms)
   }
 }
+
+test "after a dialog closes, a key or a press on another chick works at once" {
+  device = each(Device.desktop, Device.upright_phone)
+  tab = device.open()
+  tab.press_in(css(".nest"), "enter")
+  device.press(tab, middle_of(tab, "Today, 0 stars"))
+  play(tab, "1")
+  device.press(tab, seat_of(tab, :dot))
+  expect words(tab) == ["S", "", "", "T"]
+}
+
+test "the chick behind a dialog ignores a flurry of presses, and is fed after a pause" {
+  device = each(Device.desktop, Device.sideways_phone)
+  tab = device.open()
+  pip = seat_of(tab, :pip)
+  tab.press_in("Words for Pip", "enter")
+  for _ in 0..3 {
+    device.press(tab, pip)
+    wait(400ms)
+  }
+
+  expect words(tab) == ["", "", "", ""]
+  wait(200ms)
+  device.press(tab, pip, is_double: true)
+  expect words(tab) == ["ST", "", "", ""]
+}

@@ -1,5 +1,6 @@
 // The canvas, with its frame loop and its pointer.
 import browser
+import ./double_press
 import ./game { Beak }
 import ./scene/geometry { Point }
 import ./scene/gesture { Zone, move_for, zone_at }
@@ -39,13 +40,17 @@ fn follow(event: PointerEvent) {
 }
 
 fn begin_press(event: PointerEvent) {
-  if event.button != 0 or @press is not none { return }
+  if event.button != 0 or @press is not none or double_press.is_stray(event) { return }
   follow(event)
   @last_press = Press { pointer_id: event.id, start: @zone, served_count: session.game.served.size }
 }
 
 fn end_press(event: PointerEvent) {
   if @last_press?.pointer_id != event.id { return }
+
+  // The page takes any release that reaches it for one that was elsewhere.
+  event.stop_propagation()
+  double_press.forget()
   follow(event)
   start = @press?.start else :sky
   @last_press = none
@@ -108,6 +113,7 @@ pub view Stage() {
     class.dragging={@is_dragging}
     on.mount={await animate(element)}
     on.pointerdown={begin_press(event)}
+    on.mousedown={if double_press.is_stray(event) { @last_press = none }}
     on.pointermove={follow(event)}
     on.pointerup={end_press(event)}
     on.pointercancel={@last_press = none}
