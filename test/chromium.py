@@ -13,6 +13,22 @@ import unittest
 
 TALLY = "document.querySelector('.tally')?.textContent"
 
+# A new tab then opens this nest, whatever today's date is.
+CHOOSE_NEST = """
+localStorage.choice = JSON.stringify({
+  made_on: new Date().toLocaleDateString("sv"),
+  nest: { date: "%s", weather: "%s" },
+})
+"""
+
+MIDDLE_OF_CONTROL = """{
+  const control = [...document.querySelectorAll("button, summary")]
+    .find(control => (control.ariaLabel ?? control.textContent).startsWith(%s))
+  control.scrollIntoView({ block: "nearest" })
+  const box = control.getBoundingClientRect()
+  ;[box.x + box.width / 2, box.y + box.height / 2]
+}"""
+
 
 class QuietHandler(http.server.SimpleHTTPRequestHandler):
     def log_message(self, *_):
@@ -23,7 +39,7 @@ class Browser:
     """Drives one tab through the DevTools protocol, whose messages each end with a zero byte."""
 
     def __init__(self, process, address):
-        self.process, self.last_id = process, 0
+        self.process, self.address, self.last_id = process, address, 0
         target = self.call("Target.createTarget", url=address)
         self.tab = self.call("Target.attachToTarget", flatten=True, **target)
         while not self.evaluate(TALLY):
@@ -43,6 +59,26 @@ class Browser:
     def evaluate(self, script):
         reply = self.call("Runtime.evaluate", self.tab, expression=script, returnByValue=True)
         return reply["result"].get("value")
+
+    def wait_for(self, condition, seconds):
+        deadline = time.monotonic() + seconds
+        while not self.evaluate(condition):
+            if time.monotonic() > deadline:
+                return False
+            time.sleep(0.1)
+        return True
+
+    def open_nest(self, date, weather):
+        """Returns a new tab, at this nest."""
+        self.evaluate(CHOOSE_NEST % (date, weather))
+        return Browser(self.process, self.address)
+
+    def click(self, label):
+        x, y = self.evaluate(MIDDLE_OF_CONTROL % json.dumps(label))
+        for kind in ["mousePressed", "mouseReleased"]:
+            self.call(
+                "Input.dispatchMouseEvent", self.tab, type=kind, x=x, y=y, button="left", clickCount=1
+            )
 
     def play(self, keys):
         for key in keys:

@@ -1,8 +1,6 @@
 #!/usr/bin/env python3
 """Listens to the built page in a real Chromium. `stet test --scripts` runs it."""
-import time
-
-from chromium import TALLY, Browser, SiteTest, run_tests
+from chromium import TALLY, SiteTest, run_tests
 
 # This taps whatever the page sends to the speakers. At this sample rate an ear remembers the last
 # four seconds, so a busy machine doesn't miss a chirp.
@@ -36,14 +34,6 @@ window.OscillatorNode = class extends OscillatorNode {
 }
 """
 
-# A new tab then opens a nest whose letters are known, whatever today's date is.
-CHOOSE_NEST = """
-localStorage.choice = JSON.stringify({
-  made_on: new Date().toLocaleDateString("sv"),
-  nest: { date: "2027-03-01", weather: "sunny" },
-})
-"""
-
 
 class Sound(SiteTest):
     def setUp(self):
@@ -51,25 +41,17 @@ class Sound(SiteTest):
         self.browser = self.enterContext(self.open_and_then_kill("--force-prefers-reduced-motion"))
         self.browser.evaluate(WIRETAP)
 
-    def wait_for(self, condition, seconds):
-        deadline = time.monotonic() + seconds
-        while not self.browser.evaluate(condition):
-            if time.monotonic() > deadline:
-                return False
-            time.sleep(0.1)
-        return True
-
     def is_heard(self, key, seconds):
         self.browser.evaluate("void window.audio?.listen()")
         self.browser.play(key)
-        return self.wait_for("window.audio?.has_sounded", seconds)
+        return self.browser.wait_for("window.audio?.has_sounded", seconds)
 
     def expect_chirp(self, key):
         self.assertTrue(self.is_heard(key, seconds=20), f"{key} made no sound")
 
         # The chirp has to end, or it would be taken for the next key's.
         end = self.browser.evaluate("audio.currentTime + 0.5")
-        self.assertTrue(self.wait_for(f"audio.currentTime > {end}", seconds=20))
+        self.assertTrue(self.browser.wait_for(f"audio.currentTime > {end}", seconds=20))
 
     def expect_silence(self, key):
         self.assertFalse(self.is_heard(key, seconds=2), f"{key} made a sound")
@@ -79,7 +61,7 @@ class Sound(SiteTest):
 
     def have_browser(self, stop, state):
         self.browser.evaluate(f"void audio.{stop}()")
-        self.assertTrue(self.wait_for(f"audio.state == '{state}'", seconds=20))
+        self.assertTrue(self.browser.wait_for(f"audio.state == '{state}'", seconds=20))
 
     def test_a_move_chirps_just_when_sound_is_on(self):
         self.expect_chirp("1")
@@ -89,8 +71,7 @@ class Sound(SiteTest):
         self.expect_chirp("3")
 
     def test_a_skip_makes_the_one_note_of_a_drop(self):
-        self.browser.evaluate(CHOOSE_NEST)
-        self.browser = Browser(self.browser.process, self.address)
+        self.browser = self.browser.open_nest("2027-03-01", "sunny")
         self.toggle_sound()
         self.browser.play("34334412122312")
         self.browser.evaluate(WIRETAP)
