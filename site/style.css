@@ -20,8 +20,10 @@ main {
   grid-template: auto minmax(170px, 1fr) auto / minmax(0, 1fr);
   min-height: 100dvh;
   background: var(--shade);
-  color: var(--cream);
 }
+
+/* Only these lie on the shade. Anything else, such as a toast, has a light background of its own. */
+main > header, .deck { color: var(--cream) }
 
 main > header {
   display: flex;
@@ -73,6 +75,9 @@ h1 { margin: 0 auto 0 0; font-size: clamp(1rem, 4.6vw, 1.6rem); white-space: now
   &:hover { background: #ffffff2a }
   &:focus-visible { outline: 2px solid var(--cream) }
 }
+
+/* The look exempts a pressed button from a high-contrast theme, which would leave it cream. */
+main > header button { forced-color-adjust: auto }
 
 /* A button's key is a small badge on its corner. */
 button:has(> kbd) { position: relative }

@@ -18,7 +18,7 @@ h2 { font: 700 1.55rem/1.1 var(--font-heading) }
 .choices, .stars { display: flex; flex-wrap: wrap; justify-content: center; gap: 6px 8px }
 
 .stars { gap: 4px 22px; margin: 0; padding: 0; list-style: none; font-size: 0.9rem }
-.stars li { display: flex; align-items: center; gap: 6px; margin: 0; color: #85775f }
+.stars li { display: flex; align-items: center; gap: 6px; margin: 0; color: #7a6c55 }
 .stars :global(svg) { width: 26px; height: 26px }
 .stars .earned { color: var(--ink) }
 .earned :global(svg) { color: #b87800; fill: #ffcf3f }
