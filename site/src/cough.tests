@@ -2,7 +2,7 @@
 import test_tabs { css, wait }
 import time { Date }
 import ./helpers {
-  coughs, message, moves_until_heralde, open_game, play, resume, resume_storm, tally,
+  coughs, load, message, moves_until_heralde, open_game, play, resume, resume_storm, tally,
   win_with_a_cough, words,
 }
 import ./journal { Nest }
@@ -146,6 +146,28 @@ test "a hungry chick is told to digest first, unless its word can take a letter 
   other = resume_storm("4321d434421312d31b")
   expect words(other)[3] == "BAR"
   expect message(other).ends_with(". Dot needs one of the next 4 letters!")
+}
+
+test "a chick that can't starve isn't told that it needs the last letter" {
+  tab = open_game()
+  moves = "124131q114132q143er1234wdd2d34d223we342x41dr341q11243dde34r2313d3e2wdxxd1x1dx11ddddd1"
+  load(tab, "2027-01-09", "sunny", moves + "d".repeat(16))
+  expect words(tab) == ["SECO"] and tab.texts(css(".in-danger .strength b")) == ["4"]
+  expect tally(tab).starts_with("1 left today") and tab.count(css(".advised")) == 0
+  expect message(tab) == "O fell to the grass."
+  play(tab, "d")
+  expect message(tab) == "N fell to the grass. Pip must cough once."
+  expect tab.count(css(".pip .advised")) == 1
+  play(tab, "xq")
+  expect tab.texts(css(".outcome h2")) == ["All four have fledged!"]
+}
+
+test "a chick that would starve without the last letter is told that it needs it" {
+  tab = open_game()
+  moves = "41234142d2r434114q2w124r4dd221w41232e4r3d321q3ed3ddd2ddddd3dd3dddddddcddd2dddd3e"
+  load(tab, "2027-01-09", "sunny", moves + "d".repeat(11) + "cddd")
+  expect tab.texts(css(".tuck .strength b")) == ["1"] and tally(tab).starts_with("1 left today")
+  expect message(tab) == "O fell to the grass. Tuck needs this very letter!"
 }
 
 test "a game that was saved at nightfall reopens, and a cough wins it" {
