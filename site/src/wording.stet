@@ -139,6 +139,27 @@ table times(count: Int) -> Text {
   else => "{count} times"
 }
 
+// Whether the chick would get too hungry if every remaining letter were dropped.
+spec fn could_starve(game: Game, beak: Beak) -> Bool {
+  not game.has_fledged(beak)
+    and game.chick(beak).hunger + game.letters_left() >= game.weather.patience
+}
+
+// The chick whose hunger the page warns about.
+fn chick_to_warn_about(game: Game) -> Beak? {
+  // No chick is warned about for nothing, and none nears starving without a warning.
+  claim if result is some(beak) { could_starve(game, beak) }
+  claim (result is not none)
+    == any beak: Beak { could_starve(game, beak) and game.strength(beak) <= 4 }
+  claim if result is some(beak) {
+    every other: Beak {
+      game.has_fledged(other) or game.strength(beak) <= game.strength(other)
+    }
+  }
+
+  game.most_in_danger()
+}
+
 // After the last letter, this names each chick that must cough.
 fn dusk_warning(game: Game) -> Text? {
   if game.letters_left() > 0 or game.ending() is not none { return none }
@@ -161,7 +182,10 @@ pub fn should_cough(game: Game, beak: Beak) -> Bool {
     game.allows(:cough(beak)) and not game.chick(beak).has_word()
   }
 
-  is_advised = game.ending() is none and (game.letters_left() == 0 or game.most_in_danger() == beak)
+  claim if result and game.letters_left() > 0 { could_starve(game, beak) }
+
+  is_advised =
+    game.ending() is none and (game.letters_left() == 0 or chick_to_warn_about(game) == beak)
   if not is_advised or game.has_fledged(beak) { return false }
   :coughs(count) = need(game, beak) else return false
   count <= game.coughs_left()
@@ -169,7 +193,7 @@ pub fn should_cough(game: Game, beak: Beak) -> Bool {
 
 fn warning(game: Game) -> Text? {
   if dusk_warning(game) is some(warning) { return warning }
-  weakest = try game.most_in_danger()
+  weakest = try chick_to_warn_about(game)
   word = game.chick(weakest).letters.upper_ascii()
   match need(game, weakest) {
     :digestion => "Digest {word} before {weakest.label} gets too hungry!"

@@ -69,3 +69,26 @@ test "only the chick that's warned about has its button stand out" {
   game = played("aakk" + "z".repeat(14) + "ss" + "kkkkk", "1212" + "d".repeat(14) + "34")
   expect game.is_in_danger(:tuck) and Beak.all.filter(beak => should_cough(game, beak)) == [:pip]
 }
+
+fn starves_if_the_rest_are_dropped(game: Game) -> Bool {
+  var rest = copy game
+  while rest.allows(:drop) { rest.play(:drop) }
+  rest.ending() is some(:too_hungry(_))
+}
+
+test "whatever a hungry chick holds, it's warned about just if dropping the rest would starve it" {
+  // The others have fledged. Pip has no word, a word, or a word that would fledge it.
+  held = each("ak", "elk", "almond")
+  for within in 1..=5 {
+    for left in 0..=6 {
+      game = played(
+        "aaalllmmmooonnnddd{held}" + "z".repeat(20 - within) + "ksiksi"[..left],
+        "234".repeat(6) + "wer" + "1".repeat(held.size) + "d".repeat(20 - within),
+      )
+      if game.ending() is not none { continue }
+      is_warned = report(game) != "Z fell to the grass."
+      expect is_warned == (within <= 4 and starves_if_the_rest_are_dropped(game))
+      expect is_warned or not should_cough(game, :pip)
+    }
+  }
+}
