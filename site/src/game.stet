@@ -225,7 +225,7 @@ pub fn Game.is_in_danger(self, beak: Beak) -> Bool {
   not @has_fledged(beak) and @strength(beak) <= low_strength
 }
 
-// The chick to warn about.
+// The hungriest of the chicks that are in danger.
 pub fn Game.most_in_danger(self) -> Beak? {
   Beak.all.filter(beak => @is_in_danger(beak)).min_by(beak => @strength(beak))
 }

@@ -157,7 +157,8 @@ fn chick_to_warn_about(game: Game) -> Beak? {
     }
   }
 
-  game.most_in_danger()
+  weakest = try game.most_in_danger()
+  if game.strength(weakest) <= game.letters_left() { weakest } else { none }
 }
 
 // After the last letter, this names each chick that must cough.

@@ -13,7 +13,8 @@ test "a starving chick whose word would fledge it is told to digest, and not to 
 }
 
 test "a warning doesn't count on letters that won't come" {
-  expect report(played("a".repeat(18), "d".repeat(16)))
+  expect report(played("a".repeat(18), "d".repeat(16))) == "A fell to the grass."
+  expect report(played("a".repeat(20), "d".repeat(18)))
     == "A fell to the grass. Pip needs one of the next 2 letters!"
 }
 
