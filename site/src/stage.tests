@@ -1,5 +1,7 @@
 import test_tabs { BrowserTab, css, wait }
-import ./helpers { message, moves_until_dusk, open_game, play, resume, tally, words }
+import ./helpers {
+  load, message, moves_until_dusk, open_game, open_phone, play, resume, tally, words,
+}
 
 with test_tabs
 
@@ -110,6 +112,33 @@ test "a chick is fed by a click, or by dragging the letter to it" {
   expect words(tab) == ["T", "S", "", "T"]
   drag(tab, scene.queue(0.0), scene.litter(5))
   expect message(tab) == "E fell to the grass."
+}
+
+fn touch(tab: BrowserTab, from: Point, to: Point) {
+  scale = layout_of(tab).scale
+  tab.finger_down(canvas, from.x * scale, from.y * scale)
+  if to != from { tab.finger_move(canvas, to.x * scale, to.y * scale) }
+  tab.finger_up()
+}
+
+test "the top of a pile takes a drop and ignores a tap, and the chick above it can still be fed" {
+  tab = open_phone(390, 844)
+  moves = "123413331e443212d3dddd4dddd333edxdd1c22dd1ddd4ddddddd2w222wdxx1dddbddd4ddddddd4ddd"
+  load(tab, "2027-01-07", "sunny", moves)
+  scene = layout_of(tab)
+
+  // This is the first T of the third row.
+  top = scene.litter(39)
+  before = tab.screen()
+  touch(tab, top, top)
+  expect tab.screen() == before and tally(tab) == "6 left today, 46 dropped"
+  touch(tab, scene.queue(0.0), top)
+  expect tally(tab) == "5 left today, 47 dropped" and words(tab)[0] == "SMOL"
+  for start in [scene.queue(0.0), scene.seat(:pip)] {
+    play(tab, "z")
+    touch(tab, start, scene.seat(:pip))
+    expect message(tab).starts_with("Pip has SMOLD.")
+  }
 }
 
 test "a press that slips off, or ends in the sky, or is on the grass, does nothing" {
