@@ -36,7 +36,7 @@ fn follow(event: PointerEvent) {
   if @press is some(press) and press.pointer_id != event.id { return }
   layout = Layout(event.width, event.height)
   @pointer = Point { x: event.x / layout.scale, y: event.y / layout.scale }
-  @zone = zone_at(layout, @pointer)
+  @zone = zone_at(layout, session.game.in_grass().size, @pointer)
 }
 
 fn begin_press(event: PointerEvent) {

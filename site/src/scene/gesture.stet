@@ -6,7 +6,8 @@ import ./layout { Layout }
 
 pub type Zone = robin | chick(Beak) | grass | sky
 
-pub fn zone_at(layout: Layout, point: Point) -> Zone {
+// `fallen` is how many letters lie in the grass.
+pub fn zone_at(layout: Layout, _fallen: Int, point: Point) -> Zone {
   home = layout.queue(0.0)
   if not (0.0 <= point.x <= layout.width and 0.0 <= point.y <= layout.height) { return :sky }
   if -150.0 <= point.x - home.x <= 45.0 and (point.y - home.y).abs() <= 50.0 { return :robin }
