@@ -35,7 +35,11 @@ fn press_key(event: KeyEvent) {
 }
 
 view Page() {
-  <main class="light" on.keydown={press_key(event)} on.pointerup={double_press.note_release_elsewhere(event)}>
+  <main
+    class="light"
+    on.keydown={press_key(event)}
+    on.pointerup={double_press.note_release_elsewhere(event)}
+  >
     <Header/>
     <div class="stage"><Stage key={session.nest}/></div>
     <div class="deck">

@@ -1,6 +1,7 @@
 import test_tabs { BrowserTab, css, wait }
 import ./helpers {
-  before_a_long_run, message, open_game, play, resume, resume_storm, tally, win_with_a_cough, words,
+  before_a_long_run, load, message, open_game, open_phone, play, resume, resume_storm, tally,
+  win_with_a_cough, words,
 }
 import ./scene/layout { Layout }
 
@@ -154,15 +155,39 @@ test "a phone needs no scrolling, upright or on its side, in play, at either end
   }
 }
 
+// These are for the stormy nest.
+const five_words_for_pip = "34122133e1q134313e321q133e433ddcd121q14v11q31dd1d2w224vr41q31414r441"
+
+// The game can still be read, but the message gets longer.
+fn damage_journal(tab: BrowserTab) {
+  text = tab.stored(:unsent, "journal") else panic("no game was saved")
+  tab.store(:unsent, "journal", text[..text.size - 2] + ",")
+  tab.reload()
+}
+
 test "a phone needs no scrolling with five words on a card, and a long message" {
-  moves = "34122133e1q134313e321q133e433ddcd121q14v11q31dd1d2w224vr41q31414r441"
-  tab = resume_storm(moves)
-  tab.store(:unsent, "journal", `{"attempts":{"2027-03-01 stormy":{"moves":"` + moves + `"},`)
+  tab = resume_storm(five_words_for_pip)
+  damage_journal(tab)
   expect tab.texts(css(".pip .digested")).join("").split(',').list().size == 5
   expect message(tab)
     == "A saved game couldn't be read. MAR is enough for Pip to fledge. Digest it! "
       + "No coughs are left to save Tuck, who needs 1. Try taking back."
   expect_to_fit_phones(tab)
+}
+
+test "on an upright phone the page is no wider than the screen, and How to play shows whole" {
+  tab = open_phone(320, 640)
+  load(tab, each("2027-03-01", "2026-12-28"), "sunny", "")
+  help = tab.bounding_box("How to play")
+  expect help.x + help.width <= 320.0 and not tab.overflows_horizontally(css("html"))
+}
+
+test "on a phone on its side, a long message leaves Drop and Skip on the screen" {
+  tab = open_phone(844, 390)
+  load(tab, "2027-03-01", "stormy", five_words_for_pip)
+  damage_journal(tab)
+  expect message(tab).starts_with("A saved game couldn't be read.")
+  for box in tab.bounding_boxes(css(".drop, .skip")) { expect box.y + box.height <= 390.0 }
 }
 
 test "nothing that someone does at random breaks the page" {
