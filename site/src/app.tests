@@ -117,6 +117,10 @@ test "the page fits a small phone, with each chick above its own card" {
   }
 }
 
+fn open_with_mouse_or_finger() -> BrowserTab {
+  if each(false, true) { open_phone(320, 640) } else { open_game() }
+}
+
 // On both kinds of small screen, the scene, the message and each button are whole and apart.
 fn expect_to_fit_phones(tab: BrowserTab) {
   for (width, height) in [(320, 640), (844, 390)] {
@@ -138,16 +142,17 @@ fn expect_to_fit_phones(tab: BrowserTab) {
 }
 
 test "a phone needs no scrolling, upright or on its side, in play, at either ending or in the plan" {
-  tab = resume(
-    each(
-      "",
-      "313132242311q3e22",
-      "34334412122312",
-      before_a_long_run,
-      win_with_a_cough,
-      "d".repeat(20),
-    )
+  set_time_limit(120s)
+  tab = open_with_mouse_or_finger()
+  moves = each(
+    "",
+    "313132242311q3e22",
+    "34334412122312",
+    before_a_long_run,
+    win_with_a_cough,
+    "d".repeat(20),
   )
+  load(tab, "2027-03-01", "sunny", moves)
   expect_to_fit_phones(tab)
   if tab.count(css(".outcome")) == 1 {
     tab.click("Watch the robin's plan")
@@ -166,7 +171,8 @@ fn damage_journal(tab: BrowserTab) {
 }
 
 test "a phone needs no scrolling with five words on a card, and a long message" {
-  tab = resume_storm(five_words_for_pip)
+  tab = open_with_mouse_or_finger()
+  load(tab, "2027-03-01", "stormy", five_words_for_pip)
   damage_journal(tab)
   expect tab.texts(css(".pip .digested")).join("").split(',').list().size == 5
   expect message(tab)
