@@ -36,11 +36,12 @@ main > header {
 
 /* On a small phone, a date's year goes on a second line. */
 @media (width < 440px) {
-  main > header .nest { padding-inline: 8px }
-  .nest .date { max-width: 4.2em; line-height: 1.1; white-space: normal; text-align: center }
+  main > header .nest { align-self: stretch; height: auto; padding: 0 8px; font-size: 0.875rem }
+  .nest .date { min-width: min-content; max-width: 4.2em; line-height: 1.1; white-space: normal; text-align: center }
 }
 
-h1 { margin: 0 auto 0 0; font-size: clamp(1rem, 4.6vw, 1.6rem); white-space: nowrap }
+/* The title wraps where the buttons need its room. */
+h1 { margin: 0 auto 0 0; font-size: clamp(1rem, 4.6vw, 1.6rem) }
 
 .stage { position: relative }
 
@@ -128,6 +129,7 @@ dialog.modal { display: grid; gap: 12px; width: min(560px, 100vw - 16px); paddin
 @media (width < 520px), (width >= 600px) and (width < 1040px) and (height < 540px) {
   .controls { gap: 4px; padding-inline: 2px }
   .counts { flex: none }
+  .controls button { padding-inline: 10px }
   .controls :is(.drop, .skip) { min-width: 0; padding-inline: 2px; font-size: 0.85rem }
   :is(.drop, .skip) > svg { display: none }
   .controls .drop { flex: none; width: 4.8em }
@@ -142,4 +144,5 @@ dialog.modal { display: grid; gap: 12px; width: min(560px, 100vw - 16px); paddin
   h1 { font-size: clamp(0.9rem, 2.3vw, 1.6rem) }
   .deck { grid-area: 1 / 2 / -1; grid-template-rows: auto 1fr auto; padding-top: 6px }
   .cards { gap: 4px }
+  .message { font-size: 0.8rem }
 }

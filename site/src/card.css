@@ -105,9 +105,12 @@ h2 { font-size: 1.2rem; line-height: 1.2 }
   .moves { grid-template-columns: 100%; gap: 3px }
   .moves button { font-size: min(0.9rem, 16cqw) }
   .moves .cough { height: 40px }
+  .examples { font-size: min(1.05rem, 22cqw) }
+  .flown { font-size: min(0.9rem, 17cqw) }
   .flown strong { font-size: 1rem }
 }
 
+/* On a touch screen the look would make these taller, and leave no room for a long message. */
 @media (height < 700px) and (width < 720px), (height < 540px) {
-  .moves button, .moves .cough { height: 34px }
+  .moves button, .moves .cough { height: 34px; min-height: 0 }
 }
