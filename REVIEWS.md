@@ -152,3 +152,9 @@ Chromium's emulation of a touch screen. Today is 2027-01-09, unless another date
 
 Real phones, screen readers and other browsers weren't tried. As the issue asked, README.md's
 account of what's proved wasn't checked again.
+
+## Since those reviews
+
+All of their bugs are fixed but two. Damage that gets no notice is now a limit that README.md
+states, and the panic in a hidden frame is still open. The owner has answered every question, and
+README.md has the answers.
