@@ -75,10 +75,9 @@ class Browser:
 
     def click(self, label):
         x, y = self.evaluate(MIDDLE_OF_CONTROL % json.dumps(label))
+        mouse = {"x": x, "y": y, "button": "left", "clickCount": 1}
         for kind in ["mousePressed", "mouseReleased"]:
-            self.call(
-                "Input.dispatchMouseEvent", self.tab, type=kind, x=x, y=y, button="left", clickCount=1
-            )
+            self.call("Input.dispatchMouseEvent", self.tab, type=kind, **mouse)
 
     def play(self, keys):
         for key in keys:

@@ -27,8 +27,9 @@ FAINT_WORDS = """{
     return 0.2126 * r + 0.7152 * g + 0.0722 * b
   }
 
-  const backgrounds = element =>
-    element ? [...backgrounds(element.parentElement), getComputedStyle(element).backgroundColor] : []
+  const backgrounds = element => element
+    ? [...backgrounds(element.parentElement), getComputedStyle(element).backgroundColor]
+    : []
 
   const contrast = element => {
     const behind = backgrounds(element)
@@ -41,8 +42,9 @@ FAINT_WORDS = """{
 
   const name = element => words(element) || element.closest("button").ariaLabel
 
-  const is_faint = element =>
-    words(element) ? contrast(element) < 4.5 : element.matches("button svg") && contrast(element) < 3
+  const is_faint = element => words(element)
+    ? contrast(element) < 4.5
+    : element.matches("button svg") && contrast(element) < 3
 
   ;[...document.querySelectorAll("body *")]
     .filter(element => element.checkVisibility() && is_faint(element))

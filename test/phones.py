@@ -49,9 +49,10 @@ MISFITS = """{
   const words = [...document.querySelectorAll(".digested, .flown, .idea")]
   const spills = word => word.scrollWidth > word.closest(".chick").clientWidth
 
+  const misfits = [...parts.filter(is_misfit), ...words.filter(spills)]
+    .map(part => part.ariaLabel ?? part.textContent)
   const page = document.documentElement
-  ;[...[...parts.filter(is_misfit), ...words.filter(spills)].map(part => part.ariaLabel ?? part.textContent),
-    ...page.scrollWidth > width || page.scrollHeight > height ? ["the page"] : []]
+  page.scrollWidth > width || page.scrollHeight > height ? [...misfits, "the page"] : misfits
 }"""
 
 # A date in each month, with and without its year, as the page writes it in this language.

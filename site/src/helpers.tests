@@ -58,7 +58,8 @@ pub fn resume_storm(moves: Str) -> BrowserTab {
 
 // Reloads the tab at this nest, with these moves made there and none at any other.
 pub fn load(tab: BrowserTab, date: Str, weather: Str, moves: Str) {
-  tab.store(:unsent, "journal", `{"attempts":{"` + "{date} {weather}" + `":{"moves":"` + moves + `"}}}`)
+  attempt = json.fill(`{"moves":?}`, moves)
+  tab.store(:unsent, "journal", `{"attempts":{"` + "{date} {weather}\":{attempt}" + `}}`)
   tab.store(
     :local,
     "choice",
