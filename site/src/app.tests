@@ -1,7 +1,7 @@
 import test_tabs { BrowserTab, css, wait }
 import ./helpers {
-  before_a_long_run, load, message, open_game, open_phone, play, resume, resume_storm, tally,
-  win_with_a_cough, words,
+  before_a_long_run, coughs, load, message, moves_until_her, open_game, open_phone, play, resume,
+  resume_storm, tally, win_with_a_cough, words,
 }
 import ./scene/layout { Layout }
 
@@ -31,6 +31,13 @@ test "a chick refuses a letter that begins no word, and the page says why" {
   play(tab, "q")
   expect message(tab) == "Pip has nothing to digest."
   expect words(tab) == ["", "", "ST", ""] and tally(tab) == "89 left today, 0 dropped"
+}
+
+test "a chick that has flown can't be fed, digest or cough" {
+  tab = resume(moves_until_her)
+  play(tab, each("1", "q", "x"))
+  expect message(tab) == "Pip has already flown." and words(tab) == ["HER"]
+  expect tally(tab) == "52 left today, 0 dropped" and coughs(tab) == "6 coughs left"
 }
 
 test "a finished word can be extended, and is then a bigger meal" {

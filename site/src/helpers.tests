@@ -24,9 +24,12 @@ pub fn open_phone(width: Int, height: Int) -> BrowserTab {
   tab
 }
 
+// These leave Dot alone in the nest, with HER.
+pub const moves_until_her = "313132242311q3e22w44r412444r33312333e422w14141q"
+
 // These fledge the brood on tern and river, stoat and bark, stork and almond, and air, crab and
 // heron.
-pub const winning_moves = "313132242311q3e22w44r412444r33312333e422w14141q44r"
+pub const winning_moves = moves_until_her + "44r"
 
 // Here Dot coughs up the R of HER, and fledges on HEN.
 pub const win_with_a_cough = "313132242311q3e22w44r412444r33312333e422w14141bqd4r"
@@ -36,7 +39,7 @@ pub const moves_until_dusk = "dddddd4321ddddd32d4dd1dd3ed24d1qd3dd421dd3dd21dd3d
   + "dd31ddddd3d1ddddddddd3d1qdddddd1d"
 
 // These leave no letters, and Dot alone in the nest with HERALDE.
-pub const moves_until_heralde = "313132242311q3e22w44r412444r33312333e422w14141q"
+pub const moves_until_heralde = moves_until_her
   + [11, 14, 7, 12, 4].map(drops => "d".repeat(drops)).join("4")
 
 // After these, a skip drops 16 letters, which is the most that it ever can.

@@ -1,5 +1,7 @@
 import test_tabs { BrowserTab, css, wait }
-import ./helpers { moves_until_dusk, open_game, play, resume, tally, winning_moves }
+import ./helpers {
+  load, message, moves_until_dusk, moves_until_her, open_game, play, resume, tally, winning_moves,
+}
 
 with test_tabs
 
@@ -41,6 +43,17 @@ test "on a lost day the letters stay with the robin" {
   expect tab.texts(css(".outcome h2")) == ["Dot got too hungry."]
   expect tab.name_of(css("canvas")) == "The robin holds O. Next come N D H."
   expect tally(tab) == "63 left today, 16 dropped"
+}
+
+test "eight drops earn the second star, and nine miss just that one" {
+  tab = resume(moves_until_her)
+  play(tab, "4b" + "d".repeat(7) + "r")
+  expect tally(tab) == "44 to spare, 8 dropped" and earned(tab).size == 3
+  load(tab, "2027-03-01", "sunny", moves_until_her)
+  play(tab, "4b" + "d".repeat(8) + "r")
+  expect tally(tab) == "43 to spare, 9 dropped"
+  expect tab.texts(css(".stars li"))
+    == ["Earned: Fledge all four", "Missed: Drop 8 or fewer", "Earned: Take nothing back"]
 }
 
 test "taking a move back costs a star, even after a reload" {
@@ -90,6 +103,19 @@ test "a won game is erased only if the player agrees" {
   tab.click("Start again")
   tab.click("Yes, start again")
   expect tally(tab) == "91 left today, 0 dropped"
+}
+
+test "a breezy win leads to the stormy nest, and a stormy win to no other" {
+  set_time_limit(120s)
+  tab = open_game()
+  load(tab, "2027-03-01", "breezy", "3414233e32241114r3323e42w31q42124314r44124312341q2w4r33e")
+  tab.click("Play Stormy")
+  expect tally(tab) == "80 left today, 0 dropped"
+  play(tab, "421343223114r412w3423e21q214231214r43442w1333e14r4441q44r")
+  expect tab.texts(css(".outcome button")) == ["Copy result", "Watch the robin's plan"]
+  tab.click("Watch the robin's plan")
+  expect message(tab) == "Here is what the robin had in mind."
+  expect tally(tab) == "80 left today, 0 dropped"
 }
 
 test "a lost day says why, and can be taken back or tried again" {

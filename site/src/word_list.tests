@@ -43,6 +43,17 @@ test "a card says that a chick is full up if no word is longer" {
   expect words(tab)[0] == "SOT" and tab.texts(css(".pip .ideas > span")) == ["full up", "1 word"]
 }
 
+test "the list counts every word, and a shelf shows no more than 48" {
+  tab = resume("11")
+  tab.click("Words for Pip")
+  expect tab.texts(css(".count")) == ["463 words"]
+  expect tab.texts(css("dt"))[1..3] == ["2 feathers", "3 feathers"]
+  [_, whole, cut_short, ..] = tab.texts(css("dd")) else panic("too few shelves")
+  expect whole.words().list().size == 15 and not whole.contains("more")
+  expect cut_short.ends_with(" stoat and 37 more")
+  expect cut_short.cut_text(" and ").0.words().list().size == 48
+}
+
 test "the list finds the words that were added for the owner" {
   tab = open_game()
   tab.click("Words for Dot")
