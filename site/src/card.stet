@@ -1,19 +1,16 @@
 // The card under each chick, which has its figures and its buttons.
 import icons { Icon }
+import ./advice { should_cough }
 import ./game { Beak, Game, Move }
 import ./hints
 import ./keys
 import ./lexicon { listed }
-import ./wording { capital, should_cough }
+import ./wording { capital }
 
 pub view Card(game: Game, beak: Beak, on.move: Move, on.look_up) {
   chick = game.chick(beak)
 
-  <section
-    class="chick {beak.name}"
-    class.in-danger={game.is_in_danger(beak)}
-    aria-label={beak.label}
-  >
+  <section class="chick {beak.name}" class.in-danger={game.is_hungry(beak)} aria-label={beak.label}>
     <div class="heading">
       <h2>{beak.label}</h2>
       <Feathers game={game} beak={beak}/>

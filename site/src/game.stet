@@ -28,7 +28,7 @@ pub data Serving { letter: Letter, eater: Beak? }
 
 pub const letters_coming = 3
 
-// A chick with this much strength, or less, is in danger.
+// A chick with this much strength, or less, is hungry.
 pub const low_strength = 4
 
 pub type Game {
@@ -221,13 +221,14 @@ pub fn Game.strength(self, beak: Beak) -> Int {
   @weather.patience - @chick(beak).hunger
 }
 
-pub fn Game.is_in_danger(self, beak: Beak) -> Bool {
+// A hungry chick's card is red, and it stops a skip.
+pub fn Game.is_hungry(self, beak: Beak) -> Bool {
   not @has_fledged(beak) and @strength(beak) <= low_strength
 }
 
-// The hungriest of the chicks that are in danger.
-pub fn Game.most_in_danger(self) -> Beak? {
-  Beak.all.filter(beak => @is_in_danger(beak)).min_by(beak => @strength(beak))
+// The hungriest of the hungry chicks, whether or not enough letters are left for it to starve.
+pub fn Game.hungriest(self) -> Beak? {
+  Beak.all.filter(beak => @is_hungry(beak)).min_by(beak => @strength(beak))
 }
 
 // This is none while the day goes on. After the last letter, there's still time to cough and

@@ -39,8 +39,8 @@ pub const moves_until_dusk = "dddddd4321ddddd32d4dd1dd3ed24d1qd3dd421dd3dd21dd3d
   + "dd31ddddd3d1ddddddddd3d1qdddddd1d"
 
 // These leave no letters, and Dot alone in the nest with HERALDE.
-pub const moves_until_heralde = moves_until_her
-  + [11, 14, 7, 12, 4].map(drops => "d".repeat(drops)).join("4")
+pub const moves_until_heralde =
+  moves_until_her + [11, 14, 7, 12, 4].map(drops => "d".repeat(drops)).join("4")
 
 // After these, a skip drops 16 letters, which is the most that it ever can.
 pub const before_a_long_run = "3133124344r1d3222144d2e4dd3413dr31qd43d2dded4w4"

@@ -39,7 +39,7 @@ pub fn reason_to_stop(game: Game) -> Stop? {
 
   if game.refusal(:drop) is some(refusal) { return :no_drop(refusal) }
   if Beak.all.first_where(beak => game.allows(:feed(beak))) is some(beak) { return :wanted(beak) }
-  if game.most_in_danger() is some(beak) { return :hungry(beak) }
+  if game.hungriest() is some(beak) { return :hungry(beak) }
   if game.letters_left() == 1 { :last_letter } else { none }
 }
 

@@ -1,4 +1,5 @@
-// What the page says about the game.
+// What the page says about the game. advice.stet decides the advice, and this only words it.
+import ./advice { advised_chicks, need }
 import ./chick { Letter }
 import ./game { Beak, Ending, Game, Refusal }
 import ./journal { Nest, Star, thrifty_drops }
@@ -86,86 +87,32 @@ fn cough_report(game: Game, beak: Beak) -> Text {
   if game.chick(beak).has_word() { "{news} {meal_report(game, beak)}" } else { news }
 }
 
-// A chick needs `digestion` to fledge, and `room` to eat again.
-type Need = digestion | room | letter(within: Int) | coughs(count: Int)
-
-// What a chick in the nest needs next, while the day goes on.
-fn need(game: Game, beak: Beak) -> Need {
-  spec chick = game.chick(beak)
-  spec can_fledge = game.allows(:digest(beak))
-    and chick.growth() + chick.letters.size - 2 >= game.weather.feathers_to_fledge
-  spec deadline = min(game.weather.patience - chick.hunger, game.letters_left())
-  spec is_in_sight = 1 <= deadline <= 4
-  spec offered = game.in_sight().first_items(deadline)
-  spec can_take_one = any letter in offered { chick.accepts(letter) }
-
-  // A chick asks for a letter only if it can't fledge without one. Its deadline is a letter that
-  // will really come, and is its last chance. If it's stuck on all of those, and they're all in
-  // sight, it asks to digest its word or, if it has none, for the fewest coughs that would free it.
-  claim if game.ending() is none and not game.has_fledged(beak) {
-    match result {
-      :digestion => can_fledge
-      :room => not can_fledge and is_in_sight and not can_take_one and game.allows(:digest(beak))
-      :letter(within) =>
-        not can_fledge and 1 <= within == deadline and (not is_in_sight or can_take_one)
-      :coughs(count) => not can_fledge
-        and count >= 1
-        and if game.letters_left() == 0 {
-          count <= game.coughs_left() and game.coughs_to_fledge(beak) == count
-        } else {
-          is_in_sight
-            and chick.could_go_on(count, offered)
-            and every fewer in 0..count { not chick.could_go_on(fewer, offered) }
-        }
-    }
+fn warning(game: Game) -> Text? {
+  if game.letters_left() == 0 { return dusk_warning(game) }
+  beak = try advised_chicks(game).first()
+  word = game.chick(beak).letters.upper_ascii()
+  match need(game, beak) {
+    :digest_to_fledge => "Digest {word} before {beak.label} gets too hungry!"
+    :digest_to_make_room => "Digest {word} first, so that {beak.label} can eat in time!"
+    :letter(1) => "{beak.label} needs this very letter!"
+    :letter(within) => "{beak.label} needs one of the next {within} letters!"
+    :coughs(count) => "{beak.label} is stuck, and needs {count.with_noun("cough", "coughs")}!"
+    :more_coughs_than_are_left(count) =>
+      "{shortage(game.coughs_left())} to save {beak.label}, who needs {count}. Try taking back."
   }
-
-  if game.is_grown(beak) { return :digestion }
-  if game.letters_left() == 0 {
-    return :coughs(game.coughs_to_fledge(beak) else panic("night should have fallen"))
-  }
-
-  within = min(game.strength(beak), game.letters_left())
-  if within > game.in_sight().size { return :letter(within) }
-  in_time = game.in_sight()[..within].list()
-  if in_time.any(letter => game.chick(beak).accepts(letter)) { return :letter(within) }
-  if game.chick(beak).has_word() { return :room }
-  :coughs(game.chick(beak).coughs_to_go_on(in_time))
 }
 
-table times(count: Int) -> Text {
-  1    => "once"
-  2    => "twice"
-  else => "{count} times"
-}
-
-// Whether the chick would get too hungry if every remaining letter were dropped.
-spec fn could_starve(game: Game, beak: Beak) -> Bool {
-  not game.has_fledged(beak)
-    and game.chick(beak).hunger + game.letters_left() >= game.weather.patience
-}
-
-// The chick whose hunger the page warns about.
-fn chick_to_warn_about(game: Game) -> Beak? {
-  // No chick is warned about for nothing, and none nears starving without a warning.
-  claim if result is some(beak) { could_starve(game, beak) }
-  claim (result is not none)
-    == any beak: Beak { could_starve(game, beak) and game.strength(beak) <= 4 }
-  claim if result is some(beak) {
-    every other: Beak {
-      game.has_fledged(other) or game.strength(beak) <= game.strength(other)
-    }
-  }
-
-  weakest = try game.most_in_danger()
-  if game.strength(weakest) <= game.letters_left() { weakest } else { none }
+table shortage(coughs_left: Int) -> Text {
+  0    => "No coughs are left"
+  1    => "1 cough is too few"
+  else => "{coughs_left} coughs are too few"
 }
 
 // After the last letter, this names each chick that must cough.
 fn dusk_warning(game: Game) -> Text? {
-  if game.letters_left() > 0 or game.ending() is not none { return none }
+  if game.letters_left() > 0 { return none }
   var duties = List<Text>()
-  for beak in Beak.all {
+  for beak in advised_chicks(game) {
     if need(game, beak) is :coughs(count) {
       verb = if duties.is_empty() { " must cough" } else { "" }
       duties.push("{beak.label}{verb} {times(count)}")
@@ -176,47 +123,10 @@ fn dusk_warning(game: Game) -> Text? {
   if duties.is_empty() { "{last}." } else { "{duties.join(", ")}, and {last}." }
 }
 
-// Whether the page is advising this chick to cough.
-pub fn should_cough(game: Game, beak: Beak) -> Bool {
-  // The advice is never a move that's refused, or one that spoils a word.
-  claim if result {
-    game.allows(:cough(beak)) and not game.chick(beak).has_word()
-  }
-
-  claim if result and game.letters_left() > 0 { could_starve(game, beak) }
-
-  is_advised =
-    game.ending() is none and (game.letters_left() == 0 or chick_to_warn_about(game) == beak)
-  if not is_advised or game.has_fledged(beak) { return false }
-  :coughs(count) = need(game, beak) else return false
-  count <= game.coughs_left()
-}
-
-fn warning(game: Game) -> Text? {
-  if dusk_warning(game) is some(warning) { return warning }
-  weakest = try chick_to_warn_about(game)
-  word = game.chick(weakest).letters.upper_ascii()
-  match need(game, weakest) {
-    :digestion => "Digest {word} before {weakest.label} gets too hungry!"
-    :room => "Digest {word} first, so that {weakest.label} can eat in time!"
-    :letter(1) => "{weakest.label} needs this very letter!"
-    :letter(within) => "{weakest.label} needs one of the next {within} letters!"
-    :coughs(count) => cough_advice(weakest, count, game.coughs_left())
-  }
-}
-
-fn cough_advice(beak: Beak, needed: Int, left: Int) -> Text {
-  if needed <= left {
-    return "{beak.label} is stuck, and needs {needed.with_noun("cough", "coughs")}!"
-  }
-
-  shortage = match left {
-    0 => "No coughs are left"
-    1 => "1 cough is too few"
-    else => "{left} coughs are too few"
-  }
-
-  "{shortage} to save {beak.label}, who needs {needed}. Try taking back."
+table times(count: Int) -> Text {
+  1    => "once"
+  2    => "twice"
+  else => "{count} times"
 }
 
 pub fn ending_report(ending: Ending) -> Text {
@@ -251,7 +161,7 @@ fn reason(game: Game, refusal: Refusal) -> Text {
       chick = game.chick(beak)
       letters =
         chick.letters_with(game.letter() else panic("a chick refused no letter")).upper_ascii()
-      advice = if need(game, beak) == :digestion {
+      advice = if need(game, beak) == :digest_to_fledge {
         " Digest {chick.letters.upper_ascii()} to fledge {beak.label}."
       } else if chick.has_word() {
         " Digest {chick.letters.upper_ascii()} to make room."

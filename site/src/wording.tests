@@ -1,3 +1,4 @@
+import ./advice { should_cough }
 import ./notation { read_moves }
 
 fn played(letters: Str, moves: Str) -> Game {
@@ -68,7 +69,7 @@ test "advice is the same whatever is out of sight" (hidden: List<Letter>, seen: 
 
 test "only the chick that's warned about has its button stand out" {
   game = played("aakk" + "z".repeat(14) + "ss" + "kkkkk", "1212" + "d".repeat(14) + "34")
-  expect game.is_in_danger(:tuck) and Beak.all.filter(beak => should_cough(game, beak)) == [:pip]
+  expect game.is_hungry(:tuck) and Beak.all.filter(beak => should_cough(game, beak)) == [:pip]
 }
 
 fn starves_if_the_rest_are_dropped(game: Game) -> Bool {
