@@ -1,6 +1,5 @@
-import json
 import test_tabs { BrowserTab, css, open_blank_tab, role, wait }
-import ./helpers { open_game, play, resume, tally, winning_moves, words }
+import ./helpers { load, open_game, play, resume, tally, winning_moves, words }
 
 with test_tabs
 
@@ -95,13 +94,7 @@ test "a date and its year fit the header's button on a small phone, in every mon
   tab = open_game()
   tab.resize(320, 640)
   for month in 1..=12 {
-    date = "2026-{month.zero_pad(2)}-28"
-    tab.store(
-      :local,
-      "choice",
-      json.fill(`{"made_on": "2027-03-01", "nest": {"date": ?, "weather": "sunny"}}`, date),
-    )
-    tab.reload()
+    load(tab, "2026-{month.zero_pad(2)}-28", "sunny", "")
     expect tab.has_text(css(".nest"), "28, 2026")
     expect not tab.overflows_horizontally(css("html, main > header, .nest, .nest .date"))
     expect tab.bounding_box(css(".nest .date")).height < tab.bounding_box(css(".nest")).height

@@ -1,12 +1,9 @@
 // Coughing, as the player sees it on the page.
 import test_tabs { css, wait }
-import time { Date }
 import ./helpers {
   coughs, load, message, moves_until_heralde, open_game, play, resume, resume_storm, tally,
   win_with_a_cough, words,
 }
-import ./journal { Nest }
-import ./notation { read_moves }
 import ./scene/layout { Layout }
 
 with test_tabs
@@ -206,10 +203,4 @@ test "the help explains coughing, with each weather's number and the keys" {
   )
   tab.click("Keyboard")
   expect tab.has_text(css("dialog details"), "Cough for Moss")
-}
-
-test "in a storm too, the grass has the coughs and the drops in the order that they fell" {
-  day = Nest { date: Date { year: 2027, month: 3, day: 1 }, weather: :stormy }.day()
-  expect day.after(read_moves("124321422131q43141ccd2")).in_grass().as_str() == "rrw"
-  expect day.after(read_moves("124321422131q43141xx")).in_grass().as_str() == "ae"
 }

@@ -1,6 +1,4 @@
-fn start(letters: Str, weather: Weather = :sunny) -> Game {
-  Game(weather, letters.bytes.filter_map(byte => Letter.of(byte)))
-}
+import ./helpers { start, stormy_game }
 
 fn Game.feed(edit self, beak: Beak, count: Int) {
   for _ in 0..count { @play(:feed(beak)) }
@@ -209,4 +207,9 @@ test "a chick that the last letter leaves too hungry ends the day, whatever coug
     game.drop(drops)
     expect game.letters_left() == 0 and game.ending() == ending
   }
+}
+
+test "in a storm too, the grass has the coughs and the drops in the order that they fell" {
+  expect stormy_game("124321422131q43141ccd2").in_grass().as_str() == "rrw"
+  expect stormy_game("124321422131q43141xx").in_grass().as_str() == "ae"
 }

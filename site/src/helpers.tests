@@ -5,24 +5,12 @@ import codec
 import json
 import sha256
 import test_tabs { BrowserTab, css, open_blank_tab }
-
-// Tests paint the canvas without a GPU, so they're much quicker with few frames.
-pub fn open_game() -> BrowserTab {
-  tab = open_blank_tab()
-  tab.set_frame_rate(2)
-  tab.visit("/")
-  tab
-}
-
-// A phone has a touch screen, on which Stet's look makes the buttons bigger.
-pub fn open_phone(width: Int, height: Int) -> BrowserTab {
-  tab = open_blank_tab()
-  tab.add_touch_screen()
-  tab.resize(width, height)
-  tab.set_frame_rate(2)
-  tab.visit("/")
-  tab
-}
+import time { Date }
+import ./chick { Letter }
+import ./game { Game }
+import ./journal { Nest }
+import ./notation { read_moves }
+import ./weather { Weather }
 
 // These leave Dot alone in the nest, with HER.
 pub const moves_until_her = "313132242311q3e22w44r412444r33312333e422w14141q"
@@ -45,10 +33,59 @@ pub const moves_until_heralde =
 // After these, a skip drops 16 letters, which is the most that it ever can.
 pub const before_a_long_run = "3133124344r1d3222144d2e4dd3413dr31qd43d2dded4w4"
 
+pub fn todays_nest(weather: Weather) -> Nest {
+  Nest { date: Date { year: 2027, month: 3, day: 1 }, weather }
+}
+
+pub fn sunny_game(moves: Str) -> Game { todays_nest(:sunny).day().after(read_moves(moves)) }
+
+pub fn stormy_game(moves: Str) -> Game { todays_nest(:stormy).day().after(read_moves(moves)) }
+
+// A new game, in which the robin brings just these letters.
+pub fn start(letters: Str, weather: Weather = :sunny) -> Game {
+  Game(weather, letters.bytes.filter_map(byte => Letter.of(byte)))
+}
+
+// A sunny game with just these letters, after these moves. It fails if one is refused.
+pub fn played(letters: Str, moves: Str) -> Game {
+  var game = start(letters)
+  for move in read_moves(moves) { game.play(move) }
+  game
+}
+
+// A saved journal that has one nest's game, and no other.
+pub fn journal_with(
+  moves: Str,
+  nest: Str = "2027-03-01 sunny",
+  take_backs: Int = 0,
+  best_stars: Int = 0,
+) -> Text {
+  attempt = json.fill(`{"moves":?,"take_backs":?,"best_stars":?}`, moves, take_backs, best_stars)
+  `{"attempts":{"` + "{nest}\":{attempt}" + `}}`
+}
+
+// Tests paint the canvas without a GPU, so they're much quicker with few frames.
+pub fn open_game() -> BrowserTab {
+  tab = open_blank_tab()
+  tab.set_frame_rate(2)
+  tab.visit("/")
+  tab
+}
+
+// A phone has a touch screen, on which Stet's look makes the buttons bigger.
+pub fn open_phone(width: Int, height: Int) -> BrowserTab {
+  tab = open_blank_tab()
+  tab.add_touch_screen()
+  tab.resize(width, height)
+  tab.set_frame_rate(2)
+  tab.visit("/")
+  tab
+}
+
 // Opens a sunny game in which these moves have been made.
 pub fn resume(moves: Str) -> BrowserTab {
   tab = open_game()
-  tab.store(:unsent, "journal", `{"attempts":{"2027-03-01 sunny":{"moves":"` + moves + `"}}}`)
+  tab.store(:unsent, "journal", journal_with(moves))
   tab
 }
 
@@ -61,8 +98,7 @@ pub fn resume_storm(moves: Str) -> BrowserTab {
 
 // Reloads the tab at this nest, with these moves made there and none at any other.
 pub fn load(tab: BrowserTab, date: Str, weather: Str, moves: Str) {
-  attempt = json.fill(`{"moves":?}`, moves)
-  tab.store(:unsent, "journal", `{"attempts":{"` + "{date} {weather}\":{attempt}" + `}}`)
+  tab.store(:unsent, "journal", journal_with(moves, nest: "{date} {weather}"))
   tab.store(
     :local,
     "choice",

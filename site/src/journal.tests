@@ -1,7 +1,8 @@
 import sim
 import ./game { Move }
+import ./helpers { todays_nest }
 
-const monday = Nest { date: Date { year: 2027, month: 3, day: 1 }, weather: :sunny }
+const monday = todays_nest(:sunny)
 
 fn Journal.keep(edit self, nest: Nest, game: Game, take_backs: Size) {
   expect @record(nest, @attempt(nest), game, take_backs)

@@ -3,10 +3,9 @@
 // (see day.tests). If one of these tests fails, the change would lose those games or cut them
 // short.
 import json
-import time { Date }
 import ./game { Beak }
-import ./helpers { fingerprint, winning_moves }
-import ./journal { Journal, Nest }
+import ./helpers { fingerprint, todays_nest, winning_moves }
+import ./journal { Journal }
 import ./lexicon { listed }
 
 // A new word harms no saved game. Name it here when it joins the list, and it has to stay too.
@@ -82,8 +81,7 @@ test "a journal from the first version still gives the same games, take-backs an
       "2027-03-01 stormy":\{"moves":"43d","take_backs":1,"best_stars":0}
     }}
     """)
-  sunny = Nest { date: Date { year: 2027, month: 3, day: 1 }, weather: :sunny }
-  nests = [sunny, Nest { ..sunny, weather: :breezy }, Nest { ..sunny, weather: :stormy }]
+  nests = [todays_nest(:sunny), todays_nest(:breezy), todays_nest(:stormy)]
   attempts = nests.map(nest => journal.attempt(nest))
   expect attempts.map(attempt => (attempt.take_backs, attempt.best_stars))
     == [(2, 3), (0, 1), (1, 0)]

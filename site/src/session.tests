@@ -1,5 +1,5 @@
 import test_tabs { BrowserTab, TabStorageArea, css, open_blank_tab, role }
-import ./helpers { message, open_game, play, resume, tally, winning_moves, words }
+import ./helpers { journal_with, message, open_game, play, resume, tally, winning_moves, words }
 
 with test_tabs
 
@@ -58,24 +58,16 @@ test "any game but a new one can be started again, which leaves a new one with t
   tab = open_game()
   for moves in ["", "1", "d".repeat(20), winning_moves] {
     for take_backs in [0, 1, 7] {
-      tab.store(:unsent, "journal", journal_with(moves, take_backs))
+      tab.store(:unsent, "journal", journal_with(moves, take_backs: take_backs, best_stars: 3))
       if tab.is_enabled("Start again") {
         tab.click("Start again")
         tab.click("Yes, start again")
       }
 
-      expect tab.stored(:unsent, "journal") == journal_with("", 0)
+      expect tab.stored(:unsent, "journal") == journal_with("", best_stars: 3)
       expect tab.is_disabled("Start again")
     }
   }
-}
-
-fn journal_with(moves: Str, take_backs: Int) -> Text {
-  json.fill(
-    `{"attempts": {"2027-03-01 sunny": {"moves": ?, "take_backs": ?, "best_stars": 3}}}`,
-    moves,
-    take_backs,
-  )
 }
 
 test "two tabs take turns at one game, and no letter is served twice" {
@@ -103,8 +95,7 @@ test "a move doesn't wipe out the stars that another tab saved at the same momen
 
 test "a move in a tab that's behind doesn't wipe out the other tab's moves" {
   tab = resume("3")
-  newer = `{"attempts":{"2027-03-01 sunny":{"moves":"313132242311"}}}`
-  tab.store(:unsent, "journal", newer, is_heard: false)
+  tab.store(:unsent, "journal", journal_with("313132242311"), is_heard: false)
   play(tab, "d")
   tab.reload()
   expect words(tab) == ["TERN", "STO", "STOR", "A"] and tally(tab) == "79 left today, 0 dropped"
@@ -112,8 +103,7 @@ test "a move in a tab that's behind doesn't wipe out the other tab's moves" {
 
 test "whatever is done in a tab that's behind, it catches up, says so, and can then play on" {
   tab = resume("3")
-  newer = `{"attempts":{"2027-03-01 sunny":{"moves":"313"}}}`
-  tab.store(:unsent, "journal", newer, is_heard: false)
+  tab.store(:unsent, "journal", journal_with("313"), is_heard: false)
   button = each("Feed Dot", "Take back", "Start again")
   tab.click(button)
   if button == "Start again" { tab.click("Yes, start again") }

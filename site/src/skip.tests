@@ -1,17 +1,9 @@
 import random
-import time { Date }
 import ./chick { Letter }
 import ./day { Day }
 import ./game { Move }
-import ./journal { Nest }
-import ./notation { read_moves }
+import ./helpers { played, stormy_game }
 import ./weather { Weather }
-
-fn played(letters: Str, moves: Str) -> Game {
-  var game = Game(:sunny, letters.bytes.filter_map(byte => Letter.of(byte)))
-  for move in read_moves(moves) { game.play(move) }
-  game
-}
 
 // Each chick holds Q, which only a U can follow. From Pip to Dot, they must be fed within 17 to 20.
 fn wanting_a_u(coming: Str) -> Game { played("qqqq{coming}", "1234") }
@@ -52,8 +44,7 @@ test "of several reasons to stop, the first is given" {
 }
 
 test "in a storm too, the skipped letters lie in the grass in order" {
-  day = Nest { date: Date { year: 2027, month: 3, day: 1 }, weather: :stormy }.day()
-  var game = day.after(read_moves("2413132221434423"))
+  var game = stormy_game("2413132221434423")
   expect skip(edit game) == 2 and game.in_grass().as_str() == "aw"
 }
 

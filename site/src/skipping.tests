@@ -1,8 +1,8 @@
 // Skipping, as the player sees it on the page.
 import test_tabs { BrowserTab, css }
 import ./helpers {
-  before_a_long_run, message, moves_until_heralde, open_game, play, resume, resume_storm, tally,
-  words,
+  before_a_long_run, journal_with, message, moves_until_heralde, open_game, play, resume,
+  resume_storm, tally, words,
 }
 
 with test_tabs
@@ -108,8 +108,7 @@ test "the button doesn't give away a letter that's out of sight" {
 
 test "a skip in a tab that's behind isn't made, and doesn't say that letters fell" {
   tab = resume("34334412122312")
-  newer = `{"attempts":{"2027-03-01 sunny":{"moves":"34334412122312d"}}}`
-  tab.store(:unsent, "journal", newer, is_heard: false)
+  tab.store(:unsent, "journal", journal_with("34334412122312d"), is_heard: false)
   play(tab, "s")
   expect message(tab) == "This game has moved on in another tab. Here is where it stands."
   expect tally(tab) == "76 left today, 1 dropped"

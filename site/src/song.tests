@@ -1,7 +1,8 @@
+import ./helpers { start }
 import ./notation { read_moves }
 
 test "a cough has a sound of its own" {
-  var game = Game(:sunny, ['a', 'n', 't', 's', 'e', 'e'])
+  var game = start("antsee")
   var songs = List<List<Chirp>>()
   for move in read_moves("111q1dx") {
     game.play(move)

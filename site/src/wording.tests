@@ -1,11 +1,5 @@
 import ./advice { should_cough }
-import ./notation { read_moves }
-
-fn played(letters: Str, moves: Str) -> Game {
-  var game = Game(:sunny, letters.bytes.filter_map(byte => Letter.of(byte)))
-  for move in read_moves(moves) { game.play(move) }
-  game
-}
+import ./helpers { played }
 
 test "a starving chick whose word would fledge it is told to digest, and not to eat" {
   game = played("almond" + "a".repeat(30), "111111" + "d".repeat(10) + "234" + "d".repeat(6))

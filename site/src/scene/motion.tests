@@ -1,9 +1,8 @@
 import ../day { Day }
 import ../game { Move }
-import ../helpers { before_a_long_run }
+import ../helpers { before_a_long_run, sunny_game }
 import ../skip { skip }
 import ../weather { Weather }
-import ./reading { sunny_game }
 
 const scene = Layout(800.0, 470.0)
 

@@ -1,7 +1,9 @@
 import test_tabs { wait }
-import ../helpers { before_a_long_run, moves_until_dusk, play, win_with_a_cough, winning_moves }
+import ../helpers {
+  before_a_long_run, moves_until_dusk, play, sunny_game, win_with_a_cough, winning_moves,
+}
 import ./gesture { move_for, zone_at }
-import ./reading { Reader, sunny_game }
+import ./reading { Reader }
 
 with test_tabs
 
@@ -32,7 +34,7 @@ fn bubbles(reader: Reader, with_offer: Bool = false) -> List<Text> {
 test "all of a wasteful day's dropped letters can be read in the grass, in the order that they fell" {
   set_time_limit(180s)
   reader = Reader()
-  reader.show(sunny_game(moves_until_dusk))
+  reader.show(moves_until_dusk)
   play(reader.tab, "d")
   wait(2s)
   dropped = "STTEOSRNKATCBRBAMODRKRRNROWMAALUUORIGNLNCEDADAEALCTESPRERUT"
@@ -51,7 +53,7 @@ test "after a skip, its letters can be read in the grass" {
     ("243143114", "RR"),
     (before_a_long_run, "NBBAOHVERR" + "RNOOWSMAEALTTNUU"),
   ] {
-    reader.show(sunny_game(moves))
+    reader.show(moves)
     play(reader.tab, "s")
     wait(1500ms)
     expect grass(reader, fallen.size) == fallen
@@ -75,7 +77,7 @@ fn shades(reader: Reader, count: Int) -> Text {
 test "two seconds after a win, all the leftovers can be read in the grass, and again after a reload" {
   set_time_limit(180s)
   reader = Reader()
-  reader.show(sunny_game(winning_moves[..winning_moves.size - 1]))
+  reader.show(winning_moves[..winning_moves.size - 1])
   play(reader.tab, "r")
   wait(2s)
   expect grass(reader, 50) == leftovers and shades(reader, 50) == ".".repeat(50)
@@ -92,10 +94,10 @@ test "leftovers lie after the player's own drops and are paler, and a lost day h
   reader.tab.set_reduced_motion(true)
 
   // Dot drops the O and N of HERON, and fledges on HER.
-  reader.show(sunny_game(winning_moves[..winning_moves.size - 3] + "ddr"))
+  reader.show(winning_moves[..winning_moves.size - 3] + "ddr")
   expect grass(reader, 52) == "ON" + leftovers and shades(reader, 4) == "##.."
 
-  reader.show(sunny_game("313132242311" + "d".repeat(16)))
+  reader.show("313132242311" + "d".repeat(16))
   expect grass(reader, 16) == "KATIRCRBRABALMIA" and shades(reader, 16) == "#".repeat(16)
   expect not reader.has_pale_tile(reader.layout().litter(16), litter_size)
     and in_sight(reader) == "ONDH"
@@ -104,7 +106,7 @@ test "leftovers lie after the player's own drops and are paler, and a lost day h
 test "a coughed letter is seen at the beak, and is then read in the grass in the order of falling" {
   set_time_limit(180s)
   reader = Reader()
-  reader.show(sunny_game("3131d"))
+  reader.show("3131d")
   beak = reader.layout().beak_tip(:pip)
   expect not reader.has_tile(beak, coughed_size)
   reader.tab.set_frame_rate(60)
@@ -121,7 +123,7 @@ test "a coughed letter is seen at the beak, and is then read in the grass in the
   wait(1s)
   expect grass(reader, 1) == "O" and not reader.has_tile(reader.layout().litter(1), litter_size)
 
-  reader.show(sunny_game(win_with_a_cough))
+  reader.show(win_with_a_cough)
   wait(1s)
   expect grass(reader, 52) == "RO" + leftovers and shades(reader, 4) == "##.."
 }
@@ -132,7 +134,7 @@ test "the robin's letter and the next three can be read, up to the day's last" {
 
   // The robin doesn't bob then, so its letter is always in the same place.
   reader.tab.set_reduced_motion(true)
-  reader.show(sunny_game("1"))
+  reader.show("1")
   expect in_sight(reader) == "TTEO"
   play(reader.tab, "2d3")
   wait(1s)
@@ -140,14 +142,14 @@ test "the robin's letter and the next three can be read, up to the day's last" {
   play(reader.tab, "z")
   wait(1s)
   expect in_sight(reader) == "EOST"
-  reader.show(sunny_game(moves_until_dusk[..moves_until_dusk.size - 2]))
+  reader.show(moves_until_dusk[..moves_until_dusk.size - 2])
   expect in_sight(reader) == "OUT"
 }
 
 test "each bubble has its own chick's letters, and then the robin's if the chick would take it" {
   set_time_limit(180s)
   reader = Reader()
-  reader.show(sunny_game("313132242311"))
+  reader.show("313132242311")
   expect bubbles(reader) == ["TERN", "STO", "STOR", "A"]
   expect bubbles(reader, with_offer: true) == ["TERN", "STOK", "STORK", "AK"]
   play(reader.tab, "q3e22")
@@ -160,7 +162,7 @@ test "on a small phone, and on its side, the letters in sight, the bubbles and t
   set_time_limit(180s)
   reader = Reader()
   reader.tab.set_reduced_motion(true)
-  reader.show(sunny_game("313132242311dx"))
+  reader.show("313132242311dx")
   for (width, height) in [(320, 640), (844, 390)] {
     reader.tab.resize(width, height, pixel_ratio: 2.0)
     wait(1s)

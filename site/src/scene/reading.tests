@@ -1,11 +1,7 @@
 // Reads letters back from the canvas's pixels, as a player would. Fonts differ between machines, so
 // it first learns each letter's shape from the tile on which that letter is coming next.
 import test_tabs { BrowserTab, css, wait }
-import time { Date }
-import ../game { Game }
-import ../helpers { moves_until_dusk, open_game }
-import ../journal { Nest }
-import ../notation { read_moves, write_moves }
+import ../helpers { journal_with, moves_until_dusk, open_game, sunny_game }
 import ../wording { capital }
 import ./geometry { Point }
 import ./layout { Layout }
@@ -27,20 +23,15 @@ type Column = List<Bool>
 
 pub type Reader { pub readonly tab: BrowserTab, shapes: Map<Text, List<Column>> }
 
-pub fn sunny_game(moves: Str) -> Game {
-  Nest { date: Date { year: 2027, month: 3, day: 1 }, weather: :sunny }.day()
-    .after(read_moves(moves))
-}
-
 pub fn Reader.new() -> Reader {
   var reader = Reader { tab: open_game(), shapes: Map() }
   reader.tab.resize(1280, 800, pixel_ratio: 2.0)
   reader.tab.set_reduced_motion(true)
   for count in 0..moves_until_dusk.size {
-    game = sunny_game(moves_until_dusk[..count])
-    letter = capital(game.coming().first() else continue)
+    moves = moves_until_dusk[..count]
+    letter = capital(sunny_game(moves).coming().first() else continue)
     if reader.shapes.has(letter) { continue }
-    reader.show(game)
+    reader.show(moves)
     columns = reader.tile_columns(reader.layout().queue(1.0), 0.76, 0.0)
     first = columns.find_where(column => column.has(true)) else panic("{letter}'s tile is blank")
     last = columns.find_last_where(column => column.has(true)) else first
@@ -51,10 +42,9 @@ pub fn Reader.new() -> Reader {
   reader
 }
 
-// Puts a game of the first sunny nest on the page.
-pub fn Reader.show(self, game: Game) {
-  moves = write_moves(game.moves)
-  @tab.store(:unsent, "journal", `{"attempts":{"2027-03-01 sunny":{"moves":"` + moves + `"}}}`)
+// Puts today's sunny game on the page, with these moves made.
+pub fn Reader.show(self, moves: Str) {
+  @tab.store(:unsent, "journal", journal_with(moves))
   wait(1s)
 }
 
