@@ -3,7 +3,7 @@ import ./helpers {
   before_a_long_run, coughs, load, message, moves_until_her, open_game, open_phone, play, resume,
   resume_storm, tally, win_with_a_cough, words,
 }
-import ./scene/layout { Layout }
+import ./scene/measuring { seat_of }
 
 with test_tabs
 
@@ -116,10 +116,8 @@ test "the page fits a small phone, with each chick above its own card" {
     drop = tab.bounding_box("Drop the letter")
     expect drop.y + drop.height <= F64(height)
 
-    canvas = tab.bounding_box(css("canvas"))
-    scene = Layout(canvas.width, canvas.height)
     for i, card in tab.bounding_boxes(css(".chick")) {
-      expect (scene.seat(Beak.all[i]).x * scene.scale - card.x - card.width / 2.0).abs() < 20.0
+      expect (seat_of(tab, Beak.all[i]).x - card.x - card.width / 2.0).abs() < 20.0
     }
   }
 }

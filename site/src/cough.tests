@@ -4,7 +4,7 @@ import ./helpers {
   coughs, load, message, moves_until_heralde, open_game, play, resume, resume_storm, tally,
   win_with_a_cough, words,
 }
-import ./scene/layout { Layout }
+import ./scene/measuring { color_at, layout_of }
 
 with test_tabs
 
@@ -121,11 +121,8 @@ test "a cough that leaves a word is advised, and doesn't ease hunger" {
   play(tab, "b")
   expect words(tab)[3] == "BAR" and tab.texts(css(".dot .strength b")) == ["4"]
   wait(1s)
-  box = tab.bounding_box(css("canvas"))
-  scene = Layout(box.width, box.height)
-  balloon = scene.bubble(:dot).moved(0.0, -19.0)
-  color = tab.color_at(css("canvas"), balloon.x * scene.scale, balloon.y * scene.scale)
-  expect (color.r, color.g, color.b) == (0xff, 0xd7, 0x5e)
+  scene = layout_of(tab)
+  expect color_at(tab, scene, scene.bubble(:dot).moved(0.0, -19.0)) == 0xffd75e
   play(tab, "r4")
   expect tab.name_of(css(".dot .feathers")) == "1 of 6 feathers" and words(tab)[3] == "W"
 }

@@ -1,10 +1,9 @@
 // Double clicks and double taps, as the player makes them on the page.
 import clock { FakeClock }
 import test_tabs { BoundingBox, BrowserTab, css, wait }
-import ./game { Beak }
 import ./helpers { load, open_game, open_phone, play, tally, winning_moves, words }
 import ./scene/geometry { Point }
-import ./scene/layout { Layout }
+import ./scene/measuring { seat_of }
 
 with test_tabs
 
@@ -16,12 +15,6 @@ fn middle(box: BoundingBox) -> Point {
 }
 
 fn middle_of(tab: BrowserTab, target: Str) -> Point { middle(tab.bounding_box(target)) }
-
-fn seat_of(tab: BrowserTab, beak: Beak) -> Point {
-  box = tab.bounding_box(css("canvas"))
-  scene = Layout(box.width, box.height)
-  Point { x: box.x + scene.seat(beak).x * scene.scale, y: box.y + scene.seat(beak).y * scene.scale }
-}
 
 // A step has to name an element, and nothing behind a dialog will do.
 fn frontmost(tab: BrowserTab) -> Text {

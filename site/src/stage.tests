@@ -2,21 +2,9 @@ import test_tabs { BrowserTab, css, wait }
 import ./helpers {
   load, message, moves_until_dusk, open_game, open_phone, play, resume, tally, words,
 }
+import ./scene/measuring { canvas, color_at, layout_of }
 
 with test_tabs
-
-const canvas = css("canvas")
-
-fn layout_of(tab: BrowserTab) -> Layout {
-  box = tab.bounding_box(canvas)
-  Layout(box.width, box.height)
-}
-
-fn color_at(tab: BrowserTab, point: Point) -> Int {
-  scale = layout_of(tab).scale
-  color = tab.color_at(canvas, point.x * scale, point.y * scale)
-  (color.r << 16) | (color.g << 8) | color.b
-}
 
 fn point_at(tab: BrowserTab, point: Point) {
   scale = layout_of(tab).scale
@@ -47,7 +35,8 @@ test "at dusk the sky is dark, and the chicks that have fledged are out of the n
 
   // Where a chick's breast would be, an empty seat shows the nest's dark lining.
   scene = layout_of(tab)
-  is_empty = Beak.all.map(beak => color_at(tab, scene.seat(beak).moved(0.0, 26.0)) == 0x4a301c)
+  is_empty =
+    Beak.all.map(beak => color_at(tab, scene, scene.seat(beak).moved(0.0, 26.0)) == 0x4a301c)
   expect is_empty == [false, true, false, true]
 }
 
@@ -55,8 +44,8 @@ test "the robin's letter is on a tile, and the chicks sit in their own colors" {
   tab = open_game()
   wait(1s)
   scene = layout_of(tab)
-  expect color_at(tab, scene.queue(0.0).moved(24.0, 0.0)) == tile_color
-  expect Beak.all.map(beak => color_at(tab, scene.seat(beak).moved(0.0, -38.0)))
+  expect color_at(tab, scene, scene.queue(0.0).moved(24.0, 0.0)) == tile_color
+  expect Beak.all.map(beak => color_at(tab, scene, scene.seat(beak).moved(0.0, -38.0)))
     == [0xffd45e, 0xffab91, 0xb5d97a, 0x9fd0f0]
 }
 
@@ -67,9 +56,10 @@ test "only a chick that takes the letter opens its beak, and only a finished wor
   wait(2s)
 
   // Pip has SET and Moss has T. The letter is A, and nothing begins with SETA.
-  throats = Beak.all.map(beak => color_at(tab, scene.seat(beak).moved(0.0, -11.0)) == 0x9c2a34)
+  throats =
+    Beak.all.map(beak => color_at(tab, scene, scene.seat(beak).moved(0.0, -11.0)) == 0x9c2a34)
   expect throats == [false, true, true, true]
-  bubbles = Beak.all.map(beak => color_at(tab, scene.bubble(beak).moved(0.0, -19.0)))
+  bubbles = Beak.all.map(beak => color_at(tab, scene, scene.bubble(beak).moved(0.0, -19.0)))
   expect bubbles == [0xffd75e, 0xffffff, 0xffffff, 0xffffff]
 }
 
@@ -89,7 +79,7 @@ test "the tiles show the letters in their order" {
 fn hollow_tiles(tab: BrowserTab, scene: Layout, places: [F64]) -> List<Bool> {
   places.map(
     place => [-2.0, 0.0, 2.0].all(
-      x => color_at(tab, scene.queue(place).moved(x, 0.0)) == tile_color
+      x => color_at(tab, scene, scene.queue(place).moved(x, 0.0)) == tile_color
     )
   )
 }
@@ -99,7 +89,7 @@ test "each dropped letter lies in the grass" {
   scene = layout_of(tab)
   play(tab, "d1d")
   wait(2s)
-  tiles = [0, 1, 2].map(i => color_at(tab, scene.litter(i).moved(0.0, -9.0)) == tile_color)
+  tiles = [0, 1, 2].map(i => color_at(tab, scene, scene.litter(i).moved(0.0, -9.0)) == tile_color)
   expect tiles == [true, true, false]
 }
 

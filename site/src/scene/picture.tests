@@ -3,12 +3,13 @@ import ../helpers {
   before_a_long_run, moves_until_dusk, play, sunny_game, win_with_a_cough, winning_moves,
 }
 import ./gesture { move_for, zone_at }
+import ./measuring { layout_of }
 import ./reading { Reader }
 
 with test_tabs
 
 fn grass(reader: Reader, count: Int) -> Text {
-  scene = reader.layout()
+  scene = layout_of(reader.tab)
   List
     .filled_by(count, i => reader.tile(scene.litter(i), litter_size, angle: litter_angle(i)))
     .join("")
@@ -16,7 +17,7 @@ fn grass(reader: Reader, count: Int) -> Text {
 
 // Reads the tiles that are there, from the robin's to the last that's coming.
 fn in_sight(reader: Reader) -> Text {
-  scene = reader.layout()
+  scene = layout_of(reader.tab)
   var letters = ""
   for place in [0.0, 1.0, 2.0, 3.0] {
     (at, size) = (scene.queue(place), if place == 0.0 { held_size } else { coming_size })
@@ -27,7 +28,7 @@ fn in_sight(reader: Reader) -> Text {
 }
 
 fn bubbles(reader: Reader, with_offer: Bool = false) -> List<Text> {
-  scene = reader.layout()
+  scene = layout_of(reader.tab)
   Beak.all.map(beak => reader.bubble(scene.bubble(beak), with_offer: with_offer))
 }
 
@@ -64,7 +65,7 @@ const leftovers = "RNOOWSMAEALTTNUULORTWIGNLNACOEDADAEALCSTOESPREROUT"
 
 // Has a "#" for each tile with dark ink, and a "." for each with pale.
 fn shades(reader: Reader, count: Int) -> Text {
-  scene = reader.layout()
+  scene = layout_of(reader.tab)
   List
     .filled_by(count, i => if reader.darkest_ink(scene.litter(i), litter_size) < 100 {
       "#"
@@ -99,7 +100,7 @@ test "leftovers lie after the player's own drops and are paler, and a lost day h
 
   reader.show("313132242311" + "d".repeat(16))
   expect grass(reader, 16) == "KATIRCRBRABALMIA" and shades(reader, 16) == "#".repeat(16)
-  expect not reader.has_pale_tile(reader.layout().litter(16), litter_size)
+  expect not reader.has_pale_tile(layout_of(reader.tab).litter(16), litter_size)
     and in_sight(reader) == "ONDH"
 }
 
@@ -107,7 +108,7 @@ test "a coughed letter is seen at the beak, and is then read in the grass in the
   set_time_limit(180s)
   reader = Reader()
   reader.show("3131d")
-  beak = reader.layout().beak_tip(:pip)
+  beak = layout_of(reader.tab).beak_tip(:pip)
   expect not reader.has_tile(beak, coughed_size)
   reader.tab.set_frame_rate(60)
   wait(500ms)
@@ -121,7 +122,8 @@ test "a coughed letter is seen at the beak, and is then read in the grass in the
     and not reader.has_tile(beak, coughed_size)
   play(reader.tab, "z")
   wait(1s)
-  expect grass(reader, 1) == "O" and not reader.has_tile(reader.layout().litter(1), litter_size)
+  expect grass(reader, 1) == "O"
+    and not reader.has_tile(layout_of(reader.tab).litter(1), litter_size)
 
   reader.show(win_with_a_cough)
   wait(1s)

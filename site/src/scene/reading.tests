@@ -1,12 +1,10 @@
 // Reads letters back from the canvas's pixels, as a player would. Fonts differ between machines, so
 // it first learns each letter's shape from the tile on which that letter is coming next.
-import test_tabs { BrowserTab, css, wait }
+import test_tabs { BrowserTab, wait }
 import ../helpers { journal_with, moves_until_dusk, open_game, sunny_game }
 import ../wording { capital }
 import ./geometry { Point }
-import ./layout { Layout }
-
-const canvas = css("canvas")
+import ./measuring { color_at, layout_of, lightness_at }
 
 // A line of text is sampled on a grid. These are shares of the font's size.
 const column_step = 0.05
@@ -32,7 +30,7 @@ pub fn Reader.new() -> Reader {
     letter = capital(sunny_game(moves).coming().first() else continue)
     if reader.shapes.has(letter) { continue }
     reader.show(moves)
-    columns = reader.tile_columns(reader.layout().queue(1.0), 0.76, 0.0)
+    columns = reader.tile_columns(layout_of(reader.tab).queue(1.0), 0.76, 0.0)
     first = columns.find_where(column => column.has(true)) else panic("{letter}'s tile is blank")
     last = columns.find_last_where(column => column.has(true)) else first
     reader.shapes[letter] = columns[first..last + 1].list()
@@ -48,19 +46,12 @@ pub fn Reader.show(self, moves: Str) {
   wait(1s)
 }
 
-pub fn Reader.layout(self) -> Layout {
-  box = @tab.bounding_box(canvas)
-  Layout(box.width, box.height)
-}
-
 const cream = 0xfff8e7
 const white = 0xffffff
 
 // A tile's face is bare above its letter.
 fn Reader.face(self, at: Point, size: F64) -> Int {
-  scale = @layout().scale
-  color = @tab.color_at(canvas, at.x * scale, (at.y - 24.0 * size) * scale)
-  (color.r << 16) | (color.g << 8) | color.b
+  color_at(@tab, layout_of(@tab), at.moved(0.0, -24.0 * size))
 }
 
 pub fn Reader.has_tile(self, at: Point, size: F64) -> Bool { @face(at, size) == cream }
@@ -69,13 +60,11 @@ pub fn Reader.has_pale_tile(self, at: Point, size: F64) -> Bool { @face(at, size
 
 // The lightness of the darkest ink on a tile, from 0 to 255.
 pub fn Reader.darkest_ink(self, at: Point, size: F64) -> Int {
-  scale = @layout().scale
+  scene = layout_of(@tab)
   var darkest = 255
   for x in -14..=14 by 2 {
     for y in [-8.0, 0.0, 8.0] {
-      point = at.moved(F64(x) * size, y * size)
-      color = @tab.color_at(canvas, point.x * scale, point.y * scale)
-      darkest = min(darkest, max(color.r, max(color.g, color.b)))
+      darkest = min(darkest, lightness_at(@tab, scene, at.moved(F64(x) * size, y * size)))
     }
   }
 
@@ -89,7 +78,7 @@ pub fn Reader.tile(self, at: Point, size: F64, angle: F64 = 0.0) -> Text {
 // The letters in a bubble, with or without the faint one that's on offer.
 pub fn Reader.bubble(self, at: Point, with_offer: Bool = false) -> Text {
   // A bubble is never wider than its chick's column.
-  reach = (0.45 * @layout().column / (31.0 * column_step)).to_int_clamped(0, 55)
+  reach = (0.45 * layout_of(@tab).column / (31.0 * column_step)).to_int_clamped(0, 55)
   @spell(@columns(at.moved(0.0, 10.5), 31.0, 0.0, reach, if with_offer { faint } else { dark }))
 }
 
@@ -107,15 +96,14 @@ fn Reader.columns(
   reach: Int,
   limit: Int,
 ) -> List<Column> {
-  scale = @layout().scale
+  scene = layout_of(@tab)
   List.filled_by(2 * reach + 1, i => rows.map(row => {
     (across, down) = (F64(i - reach) * column_step * font_size, row * font_size)
     point = middle.moved(
       across * angle.cos() - down * angle.sin(),
       across * angle.sin() + down * angle.cos(),
     )
-    color = @tab.color_at(canvas, point.x * scale, point.y * scale)
-    max(color.r, max(color.g, color.b)) < limit
+    lightness_at(@tab, scene, point) < limit
   }))
 }
 
