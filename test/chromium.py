@@ -11,6 +11,9 @@ import threading
 import time
 import unittest
 
+# These win the sunny nest of 2027-03-01.
+WINNING_MOVES = "313132242311q3e22w44r412444r33312333e422w14141q44r"
+
 TALLY = "document.querySelector('.tally')?.textContent"
 
 # A new tab then opens this nest, whatever today's date is.
@@ -86,6 +89,8 @@ class Browser:
 
 
 class SiteTest(unittest.TestCase):
+    """Serves the built page, for a test that opens its own browsers."""
+
     def setUp(self):
         self.profile = self.enterContext(tempfile.TemporaryDirectory(ignore_cleanup_errors=True))
         handler = functools.partial(QuietHandler, directory=os.environ.get("SITE", "site/tmp/site"))
@@ -107,6 +112,14 @@ class SiteTest(unittest.TestCase):
                 yield Browser(process, self.address)
             finally:
                 os.killpg(process.pid, signal.SIGKILL)
+
+
+class OpenPageTest(SiteTest):
+    """Each test begins with the page open in `self.browser`, and nothing on it moving."""
+
+    def setUp(self):
+        super().setUp()
+        self.browser = self.enterContext(self.open_and_then_kill("--force-prefers-reduced-motion"))
 
 
 def run_tests(seconds):

@@ -6,9 +6,7 @@
 import json
 from datetime import date, timedelta
 
-from chromium import SiteTest, run_tests
-
-WINNING_MOVES = "313132242311q3e22w44r412444r33312333e422w14141q44r"
+from chromium import WINNING_MOVES, OpenPageTest, run_tests
 
 # This lists all the words and buttons' icons that have less than the contrast that WCAG asks for.
 # As there, a dimmed button is let off. A canvas mixes the colors, since it reads them in any form.
@@ -59,10 +57,9 @@ THEMES = [
 ]
 
 
-class Contrast(SiteTest):
+class Contrast(OpenPageTest):
     def setUp(self):
         super().setUp()
-        self.browser = self.enterContext(self.open_and_then_kill("--force-prefers-reduced-motion"))
         self.browser = self.browser.open_nest("2027-03-01", "sunny")
 
     def expect_legible(self, words):

@@ -6,9 +6,8 @@ No one game has all of that at once, so the words are written over a game's own.
 """
 import json
 
-from chromium import SiteTest, run_tests
+from chromium import WINNING_MOVES, OpenPageTest, run_tests
 
-WINNING_MOVES = "313132242311q3e22w44r412444r33312333e422w14141q44r"
 DAMAGED = "A saved game couldn't be read. "
 
 # A chick has at most six meals, and the last fledges it.
@@ -62,11 +61,7 @@ EVERY_DATE = """
 """
 
 
-class Phones(SiteTest):
-    def setUp(self):
-        super().setUp()
-        self.browser = self.enterContext(self.open_and_then_kill("--force-prefers-reduced-motion"))
-
+class Phones(OpenPageTest):
     def expect_to_fit(self, *fillings):
         call, tab = self.browser.call, self.browser.tab
         call("Emulation.setTouchEmulationEnabled", tab, enabled=True)

@@ -1,6 +1,6 @@
 #!/usr/bin/env python3
 """Listens to the built page in a real Chromium. `stet test --scripts` runs it."""
-from chromium import TALLY, SiteTest, run_tests
+from chromium import TALLY, OpenPageTest, run_tests
 
 # This taps whatever the page sends to the speakers. At this sample rate an ear remembers the last
 # four seconds, so a busy machine doesn't miss a chirp.
@@ -35,10 +35,9 @@ window.OscillatorNode = class extends OscillatorNode {
 """
 
 
-class Sound(SiteTest):
+class Sound(OpenPageTest):
     def setUp(self):
         super().setUp()
-        self.browser = self.enterContext(self.open_and_then_kill("--force-prefers-reduced-motion"))
         self.browser.evaluate(WIRETAP)
 
     def is_heard(self, key, seconds):
