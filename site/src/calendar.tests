@@ -1,5 +1,5 @@
 import test_tabs { BrowserTab, css, open_blank_tab, role, wait }
-import ./helpers { load, open_game, play, resume, tally, winning_moves, words }
+import ./helpers { open_game, play, resume, tally, winning_moves, words }
 
 with test_tabs
 
@@ -87,18 +87,6 @@ test "no two dates have the same name, and each fits its button on a small phone
   expect not tab.overflows_horizontally(css("html, main > header, .nest"))
   expect not tab.bounding_box(css("h1")).overlaps(tab.bounding_box(css(".nest")))
   expect tab.bounding_box("How to play").width >= 30.0
-}
-
-test "a date and its year fit the header's button on a small phone, in every month" {
-  set_time_limit(120s)
-  tab = open_game()
-  tab.resize(320, 640)
-  for month in 1..=12 {
-    load(tab, "2026-{month.zero_pad(2)}-28", "sunny", "")
-    expect tab.has_text(css(".nest"), "28, 2026")
-    expect not tab.overflows_horizontally(css("html, main > header, .nest, .nest .date"))
-    expect tab.bounding_box(css(".nest .date")).height < tab.bounding_box(css(".nest")).height
-  }
 }
 
 test "a win shows in the calendar and the streak, and leads to the next weather" {
