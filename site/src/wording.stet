@@ -87,7 +87,7 @@ fn cough_report(game: Game, beak: Beak) -> Text {
   if game.chick(beak).has_word() { "{news} {meal_report(game, beak)}" } else { news }
 }
 
-fn warning(game: Game) -> Text? {
+pub fn warning(game: Game) -> Text? {
   if game.letters_left() == 0 { return dusk_warning(game) }
   beak = try advised_chicks(game).first()
   word = game.chick(beak).letters.upper_ascii()

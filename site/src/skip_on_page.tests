@@ -1,4 +1,4 @@
-// Skipping, as the player sees it on the page.
+// Skipping, as the player sees it on the page. skip.tests has the rule by itself.
 import test_tabs { BrowserTab, css }
 import ./helpers {
   before_a_long_run, journal_with, message, moves_until_heralde, open_game, play, resume,
