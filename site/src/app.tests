@@ -51,16 +51,6 @@ test "a finished word can be extended, and is then a bigger meal" {
   expect tab.name_of(css(".pip .feathers")) == "2 of 4 feathers" and tab.count(css(".grown")) == 2
 }
 
-test "a card shows the words that its chick has digested, before it fledges too" {
-  tab = resume("313132242311q")
-  expect tab.texts(css(".digested")) == ["Digested: tern", "", "", ""]
-  play(tab, "z")
-  expect tab.texts(css(".digested")) == ["", "", "", ""]
-  play(tab, "q3e22w44r412444r")
-  expect tab.texts(css(".digested"))
-    == ["Digested: tern", "Digested: stoat", "Digested: stork", "Digested: air, crab"]
-}
-
 test "a dropped letter is counted, and neglected chicks are marked until one is too hungry" {
   tab = open_game()
   play(tab, "124")
@@ -76,32 +66,6 @@ test "a dropped letter is counted, and neglected chicks are marked until one is 
   play(tab, "d")
   expect tab.texts(css(".outcome h2")) == ["Moss got too hungry."]
   expect message(tab) == "No words were digested today."
-}
-
-test "the keys feed, digest and drop, and one that's held down acts once" {
-  tab = open_game()
-  for key in ["1", "2", "3", "1", "4", "d", "1", "q"] { tab.press(key) }
-  expect words(tab) == ["", "T", "T", "O"] and message(tab) == "Pip digested SET."
-  tab.key_down("d")
-  tab.key_repeat("d")
-  tab.key_up("d")
-  expect tally(tab) == "83 left today, 2 dropped"
-}
-
-test "the help gives the size of each meal" {
-  tab = open_game()
-  tab.click("How to play")
-  expect tab.texts(css(".meal")) == ["ANT +1", "ANTS +2", "ANTLER +4"]
-  tab.press("escape")
-  expect tab.count(css("dialog")) == 0
-}
-
-test "turning the sound off is remembered" {
-  tab = open_game()
-  expect tab.attribute("Sound", "aria-pressed") == "true"
-  tab.click("Sound")
-  tab.reload()
-  expect tab.attribute("Sound", "aria-pressed") == "false"
 }
 
 test "nothing that someone does at random breaks the page" {

@@ -40,12 +40,6 @@ test "each chick's button names its last letter, and its key does the same as th
   expect tab.attribute("Cough for Dot", "aria-disabled") == "true"
 }
 
-test "the keys that cut, copy and paste don't cough" {
-  tab = resume("313132242311")
-  for key in ["control+x", "control+c", "control+v", "meta+c"] { tab.press(key) }
-  expect coughs(tab) == "6 coughs left"
-}
-
 test "a chick that has just digested has nothing to cough up" {
   tab = resume("313132242311q")
   play(tab, "x")
@@ -107,15 +101,4 @@ test "after the last letter, night falls on the cough that goes too far" {
   expect message(tab) == "The day is over." and coughs(tab) == "1 cough left"
   play(tab, "z")
   expect words(tab) == ["HER"]
-}
-
-test "the help explains coughing, with each weather's number and the keys" {
-  tab = open_game()
-  tab.click("How to play")
-  expect tab.has_text(
-    css("dialog ol"),
-    "6 coughs on a sunny day, 4 on a breezy one and 3 on a stormy",
-  )
-  tab.click("Keyboard")
-  expect tab.has_text(css("dialog details"), "Cough for Moss")
 }

@@ -1,4 +1,4 @@
-// This is the owner's list, written out apart from the one that the cards use.
+// These are written out apart from the list that the cards use.
 const never_suggested = "cock cocks damn damned damning damns pee poop prick pricks sex sexes "
   + "sissy slag spunk wench cocked cocking pricked pricking"
 

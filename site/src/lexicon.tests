@@ -9,14 +9,14 @@ test "the list has everyday words, and a word that's of two kinds has the ending
   expect everyday.words().list().filter(word => not listed.has(word)) == []
 }
 
-test "the list has the words that the owner missed, with their endings" {
-  missed = """
+test "the list has rarer words and British spellings, with their endings" {
+  rarer = """
     attest attests attested astern retest retests retested earner earners relearn relearns relearnt
     reseal reseals resealed enrol enrols enrolled emoji emojis bot bots orc orcs colour colours
     coloured honour honours honoured odour odours armour armours armoured centre centres centred
     centring metre metres litre litres
     """
-  expect missed.words().list().filter(word => not listed.has(word)) == []
+  expect rarer.words().list().filter(word => not listed.has(word)) == []
   expect not listed.has("enroled") and not listed.has("enroling")
 }
 

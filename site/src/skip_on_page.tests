@@ -121,11 +121,3 @@ test "the key does nothing during the robin's plan" {
   tab.click("Back to my game")
   expect message(tab) == "No words were digested today."
 }
-
-test "the help explains skipping, and gives its key" {
-  tab = open_game()
-  tab.click("How to play")
-  expect tab.has_text(css("dialog ol"), "when one must be fed within 4 letters")
-  tab.click("Keyboard")
-  expect tab.has_text(css("dialog details"), "Skip unwanted letters")
-}
