@@ -77,8 +77,10 @@ class Browser:
         return Browser(self.process, self.address)
 
     def click(self, label):
-        x, y = self.evaluate(MIDDLE_OF_CONTROL % json.dumps(label))
-        mouse = {"x": x, "y": y, "button": "left", "clickCount": 1}
+        self.click_at(*self.evaluate(MIDDLE_OF_CONTROL % json.dumps(label)))
+
+    def click_at(self, x, y, count=1):
+        mouse = {"x": x, "y": y, "button": "left", "clickCount": count}
         for kind in ["mousePressed", "mouseReleased"]:
             self.call("Input.dispatchMouseEvent", self.tab, type=kind, **mouse)
 
