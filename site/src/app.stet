@@ -5,11 +5,11 @@ import widgets/toasts
 import ./calendar { Calendar, date_label, weather_icon }
 import ./card { Card }
 import ./controls { Controls }
-import ./double_press
 import ./game { Beak }
 import ./help { Help }
 import ./keys
 import ./outcome { Outcome }
+import ./press
 import ./session
 import ./song
 import ./stage { Stage }
@@ -35,11 +35,7 @@ fn press_key(event: KeyEvent) {
 }
 
 view Page() {
-  <main
-    class="light"
-    on.keydown={press_key(event)}
-    on.pointerup={double_press.note_release_elsewhere(event)}
-  >
+  <main class="light" on.keydown={press_key(event)} on.pointerup={press.note_release(event)}>
     <Header/>
     <div class="stage"><Stage key={session.nest}/></div>
     <div class="deck">

@@ -2,7 +2,6 @@ import test_tabs { wait }
 import ../helpers {
   before_a_long_run, moves_until_dusk, play, sunny_game, win_with_a_cough, winning_moves,
 }
-import ./gesture { move_for, zone_at }
 import ./measuring { layout_of }
 import ./reading { Reader }
 
@@ -174,7 +173,7 @@ test "on a small phone, and on its side, the letters in sight, the bubbles and t
 }
 
 // The middle of a fallen letter as it's drawn, and points around its rounded edge.
-fn points_on_litter(scene: Layout, index: Int) -> List<Point> {
+pub fn points_on_litter(scene: Layout, index: Int) -> List<Point> {
   (cos, sin) = (litter_angle(index).cos() * litter_size, litter_angle(index).sin() * litter_size)
   var points: List<Point> = [scene.litter(index)]
   for (across, down) in [(32.0, 20.0), (28.0, 30.0), (18.0, 34.0)] {
@@ -184,27 +183,4 @@ fn points_on_litter(scene: Layout, index: Int) -> List<Point> {
   }
 
   points
-}
-
-test "all of any fallen letter takes a drop and ignores a tap, and the chicks above can be fed" {
-  for (width, height) in [
-    (320.0, 170.0), (320.0, 250.0), (390.0, 420.0), (422.0, 338.0), (1920.0, 640.0),
-  ] {
-    scene = Layout(width, height)
-    for fallen in 1..=160 {
-      // These are the newest letter, and one that's under others.
-      for point in points_on_litter(scene, fallen - 1) + points_on_litter(scene, fallen / 2) {
-        zone = zone_at(scene, fallen, point)
-        expect move_for(:robin, zone) == :drop and move_for(zone, zone) is none
-      }
-
-      for beak in Beak.all {
-        for point in [scene.bubble(beak), scene.beak_tip(beak), scene.seat(beak).moved(0.0, 60.0)] {
-          if any i in 0..fallen { scene.litter(i).distance_to(point) < 25.0 } { continue }
-          zone = zone_at(scene, fallen, point)
-          expect move_for(:robin, zone) == :feed(beak) and move_for(zone, zone) == :feed(beak)
-        }
-      }
-    }
-  }
 }

@@ -1,6 +1,5 @@
-// Turns presses on the canvas into moves. A chick can be tapped, or the robin's letter can be
-// dragged to a chick or to the grass.
-import ../game { Beak, Move }
+// Which part of the scene a point is on, as far as a press is concerned.
+import ../game { Beak }
 import ./geometry { Point }
 import ./layout { Layout }
 
@@ -26,13 +25,4 @@ pub fn zone_at(layout: Layout, fallen: Int, point: Point) -> Zone {
   }
 
   :sky
-}
-
-// The move for a press that began in one zone and ended in another, if there's one.
-pub fn move_for(start: Zone, end: Zone) -> Move? {
-  match end {
-    :chick(beak) if start == :robin or start == end => :feed(beak)
-    :grass if start == :robin => :drop
-    else => none
-  }
 }
