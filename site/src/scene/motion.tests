@@ -3,6 +3,7 @@ import ../game { Move }
 import ../helpers { before_a_long_run, sunny_game }
 import ../skip { skip }
 import ../weather { Weather }
+import ./toss { Source, Target }
 
 const scene = Layout(800.0, 470.0)
 
@@ -17,7 +18,7 @@ test "a dropped letter falls to the next free place in the grass, and then stops
     motion.run(game, 1)
   }
 
-  expect motion.tosses.map(toss => toss.target) == [:grass(0), :grass(1)]
+  expect motion.tosses.map(toss => toss.route.target) == [:grass(0), :grass(1)]
   expect motion.tosses.map(toss => toss.letter) == game.dropped()
   motion.run(game, 49)
   expect motion.tosses.last()?.position(scene).distance_to(scene.litter(1)) is some(gap)
@@ -30,7 +31,7 @@ test "the robin carries a letter down to the beak, and returns" {
   var game = Day(1, :sunny).start(), motion = Motion {}
   game.play(:feed(:dot))
   motion.run(game, 18)
-  expect motion.tosses.map(toss => toss.target) == [:beak(:dot)]
+  expect motion.tosses.map(toss => toss.route.target) == [:beak(:dot)]
   expect motion.robin_offset.x > 200.0 and motion.robin_offset.y > 100.0
   motion.run(game, 60)
   expect motion.robin_offset.x.abs() < 1.0 and motion.slide < 0.01
@@ -92,7 +93,7 @@ test "a coughed letter falls from its chick's open beak to the next free place i
   game.play(:cough(:moss))
   motion.run(game, 1)
   [toss] = motion.tosses else panic("one letter should be falling")
-  expect toss.letter == letter and toss.target == :grass(1)
+  expect toss.letter == letter and toss.route.target == :grass(1)
   expect toss.position(scene).distance_to(scene.seat(:moss)) < 20.0 and motion.slide < 0.01
   motion.run(game, 15)
   expect motion.poses[Int(Beak.moss)].gape > 0.9
@@ -114,18 +115,18 @@ test "a cough and a serving between two frames each fall from the right place" {
   for (moves, expected) in [
     (
       [Move.drop, Move.cough(:pip)],
-      [(Source.cough(:pip), Target.grass(1)), (Source.supply(1), Target.grass(0))].list(),
+      [(Source.cough(:pip), Target.grass(1)), (Source.robin(1), Target.grass(0))].list(),
     ),
     (
       [Move.cough(:pip), Move.drop],
-      [(Source.cough(:pip), Target.grass(0)), (Source.supply(1), Target.grass(1))].list(),
+      [(Source.cough(:pip), Target.grass(0)), (Source.robin(1), Target.grass(1))].list(),
     ),
     ([Move.feed(:dot), Move.cough(:dot)], [(Source.cough(:dot), Target.grass(0))].list()),
   ] {
     var motion = Motion {}
     motion.run(day.after([:feed(:pip)]), 60)
     motion.run(day.after([Move.feed(:pip)] + moves), 1)
-    expect motion.tosses.map(toss => (toss.source, toss.target)) == expected
+    expect motion.tosses.map(toss => (toss.route.source, toss.route.target)) == expected
   }
 }
 
@@ -136,7 +137,7 @@ test "a skip's letters all fall from where they waited, and land within a second
   motion.run(game, 1)
   expect motion.tosses.map(toss => toss.letter) == game.dropped()[10..]
   for i, toss in motion.tosses {
-    expect toss.target == :grass(10 + i)
+    expect toss.route.target == :grass(10 + i)
     expect if i < 4 { toss.from == scene.queue(F64(i)) } else { toss.from.y < 0.0 }
   }
 
@@ -168,7 +169,7 @@ test "whatever happens between frames, only dropped letters fall, and they land 
       :frame => {
         motion.run(game, 1)
         for toss in motion.tosses {
-          if toss.target is :grass(i) { expect game.dropped().get(i) == toss.letter }
+          if toss.route.target is :grass(i) { expect game.dropped().get(i) == toss.letter }
         }
       }
     }

@@ -12,6 +12,7 @@ import ./motion { Motion }
 import ./paint { Color, Pen, curve, leaf, placed }
 import ./robin { draw_robin }
 import ./sky { Sky, wind }
+import ./toss { Source }
 import ./tree
 
 const held_size = 1.1
@@ -89,7 +90,7 @@ fn Picture.draw_litter(self, pen: Pen) {
   // after the player's own drops are pale.
   claim draw_tile.calls.size <= @game.in_grass().size
   claim every i, letter in @game.in_grass() {
-    @motion.tosses.any(toss => toss.target == :grass(i))
+    @motion.tosses.any(toss => toss.route.target == :grass(i))
       or any draw_tile(_, drawn, at, size, _, is_pale) returned _ {
         drawn == letter
           and identical(at, @layout.litter(i))
@@ -100,7 +101,7 @@ fn Picture.draw_litter(self, pen: Pen) {
 
   drop_count = @game.dropped().size
   for i, letter in @game.in_grass() {
-    is_falling = @motion.tosses.any(toss => toss.target == :grass(i))
+    is_falling = @motion.tosses.any(toss => toss.route.target == :grass(i))
     if not is_falling {
       draw_tile(
         pen,
@@ -138,22 +139,27 @@ fn Picture.draw_coming(self, pen: Pen, sway: F64) {
   }
 }
 
+// A letter starts to fall at the size that it had. The first of a skip or of the leftovers is the
+// robin's own.
+table first_size(source: Source) -> F64 {
+  :robin(_) or :skip(0) or :leftover(0) => held_size
+  :skip(_) or :leftover(_)              => coming_size
+  :cough(_)                             => coughed_size
+}
+
 fn Picture.draw_tosses(self, pen: Pen) {
   claim draw_tile.calls.size == @motion.tosses.size
   claim before draw_tile(_, letter) { @motion.tosses.get(draw_tile.calls.size)?.letter == letter }
 
   for toss in @motion.tosses {
     progress = toss.progress()
-    is_leftover = toss.source is :supply(turn) and turn >= @game.served.size
-    first_size = match toss.source {
-      :supply(turn) => if turn > @game.served.size { coming_size } else { held_size }
-      :skip => coming_size
-      :cough(_) => coughed_size
-    }
-
-    (size, angle) = match toss.target {
+    is_leftover = toss.route.source is :leftover(_)
+    (size, angle) = match toss.route.target {
       :beak(_) => (held_size * (1.0 - 0.85 * progress.powi(2)), 0.0)
-      :grass(i) => (blend(first_size, litter_size, progress), (litter_angle(i) - tau) * progress)
+      :grass(i) => (
+        blend(first_size(toss.route.source), litter_size, progress),
+        (litter_angle(i) - tau) * progress,
+      )
     }
 
     draw_tile(pen, toss.letter, toss.position(@layout), size, angle: angle, is_pale: is_leftover)
