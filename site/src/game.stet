@@ -1,7 +1,10 @@
-// The rules of one day at the nest. Every move goes through `Game.play`.
+// The rules of one day at the nest. Every move goes through `Game.play`. proofs/game.stet has the
+// spec functions that the claims name, and the lemmas.
 import ./chick { Chick, Letter }
 import ./lexicon { listed }
 import ./weather { Weather }
+
+part proofs/game
 
 // The four chicks, from left to right.
 pub table Beak | label: Str {
@@ -52,11 +55,6 @@ pub type Game {
   // The brood never coughs more often than its weather allows.
   claim @moves.count(move => move is :cough(_)) <= @weather.coughs
 
-// The letters that are in a chick, or that were dropped if there's no eater.
-spec fn served_to(served: [Serving], eater: Beak?) -> [u8] {
-  served.filter(serving => serving.eater == eater).map(serving => u8(serving.letter))
-}
-
 pub fn Game.new(weather: Weather, supply: [Letter]) -> Game {
   claim result.weather == weather and result.supply == supply
   claim result.served.is_empty() and result.moves.is_empty()
@@ -77,8 +75,6 @@ pub fn Game.chick(self, beak: Beak) -> read Chick {
 
   @chicks[Int(beak)]
 }
-
-pub spec fn Game.all_letters(self) -> [Letter] { @supply }
 
 // The letters that haven't been served. After a win, they're the ones to spare.
 pub fn Game.letters_left(self) -> Int {
@@ -186,25 +182,6 @@ pub fn Game.coughs_to_fledge(self, beak: Beak) -> Int? {
   none
 }
 
-// Whether the chick would have enough feathers, if it coughed this often and digested the rest.
-pub spec fn could_fledge(chick: Chick, coughs: Int, weather: Weather) -> Bool {
-  if not (0 <= coughs <= chick.letters.size) { return false }
-  rest = chick.letters[..chick.letters.size - coughs]
-  last_meal = if listed.words.has(rest) { rest.size - 2 } else { 0 }
-  chick.growth() + last_meal >= weather.feathers_to_fledge
-}
-
-// Whether the coughs that are left can be shared out so that all four chicks could fledge.
-spec fn could_all_fledge(game: Game) -> Bool {
-  any pip: Int, tuck: Int, moss: Int, dot: Int {
-    pip + tuck + moss + dot <= game.coughs_left()
-      and could_fledge(game.chick(:pip), pip, game.weather)
-      and could_fledge(game.chick(:tuck), tuck, game.weather)
-      and could_fledge(game.chick(:moss), moss, game.weather)
-      and could_fledge(game.chick(:dot), dot, game.weather)
-  }
-}
-
 fn Game.can_finish_without_letters(self) -> Bool {
   claim never panics
   claim terminates
@@ -260,28 +237,8 @@ pub fn Game.ending(self) -> Ending? {
 pub fn Game.refusal(self, move: Move) -> Refusal? {
   claim never panics
   claim terminates
-  claim (result is none)
-    == (@ending() is none and match move {
-      :feed(beak) =>
-        not @has_fledged(beak) and @letter() is some(letter) and @chick(beak).accepts(letter)
-      :digest(beak) => not @has_fledged(beak) and @chick(beak).has_word()
-      :cough(beak) => not @has_fledged(beak) and @chick(beak).letters != "" and @coughs_left() > 0
-      :drop => @letters_left() > 0
-    })
-
-  // The reason that the player is given is true.
-  claim match result {
-    none => true
-    some(:day_is_over) => @ending() is not none
-    some(:no_letter) => @letters_left() == 0 and move is :feed(_) | :drop
-    some(:has_flown(beak)) =>
-      (move == :feed(beak) or move == :digest(beak) or move == :cough(beak)) and @has_fledged(beak)
-    some(:begins_no_word(beak)) =>
-      move == :feed(beak) and @letter() is some(letter) and not @chick(beak).accepts(letter)
-    some(:not_a_word(beak)) => move == :digest(beak) and not @chick(beak).has_word()
-    some(:holds_nothing(beak)) => move == :cough(beak) and @chick(beak).letters == ""
-    some(:no_coughs_left) => move is :cough(_) and @coughs_left() == 0
-  }
+  claim (result is none) == is_legal(self, move)
+  claim if result is some(reason) { is_true_reason(self, move, reason) }
 
   if @ending() is not none { return :day_is_over }
   match move {
@@ -314,39 +271,8 @@ pub fn Game.play(edit self, move: Move) {
     follows(old self, move, self) and @moves == old @moves + [move]
   }
 
-  // A drop adds the robin's letter to the grass, and a cough adds the chick's last. Nothing else
-  // changes the player's drops.
-  claim if succeeds and move == :drop {
-    old @letter() is some(letter) and @dropped() == old @dropped() + [letter]
-  } else if succeeds and move is :cough(beak) {
-    (old self).chick(beak).last_letter() is some(letter) and @dropped() == old @dropped() + [letter]
-  } else {
-    @dropped() == old @dropped()
-  }
-
-  // A cough takes no time, and costs the brood one of its coughs. No other move does.
-  claim if move is :cough(_) {
-    @letters_left() == old @letters_left() and every beak: Beak {
-      @chick(beak).hunger == old @chick(beak).hunger
-        and @chick(beak).feathers() == old @chick(beak).feathers()
-    }
-  }
-
-  claim @coughs_left() == old @coughs_left() - if succeeds and move is :cough(_) { 1 } else { 0 }
-
-  // Digesting never loses the day, so the last words can be digested in any order.
-  claim if succeeds and move is :digest(_) { @ending() is none or @ending() == :fledged }
-
-  // A cough can lose the day only after the last letter, and only if that chick had no need of it.
-  claim if succeeds and move is :cough(beak) and @ending() is not none {
-    @letters_left() == 0 and could_fledge((old self).chick(beak), 0, @weather)
-  }
-
-  // No move takes a feather away, or disturbs a chick that has flown.
-  claim every beak: Beak { @chick(beak).feathers() >= old @chick(beak).feathers() }
-  claim every beak: Beak {
-    if old @has_fledged(beak) { @chick(beak) == old @chick(beak) }
-  }
+  claim if succeeds { counts_what_fell(old self, move, self) }
+  claim if succeeds { does_no_harm(old self, move, self) }
 
   if @refusal(move) is some(refusal) { fail refusal }
   match move {
@@ -359,57 +285,6 @@ pub fn Game.play(edit self, move: Move) {
   @moves.push(move)
   proof digesting_needs_no_more_coughs(old self, move, self)
   proof needed_cough_is_not_wasted(old self, move, self)
-}
-
-// What each move does.
-pub spec fn follows(before: Game, move: Move, after: Game) -> Bool {
-  after.weather == before.weather and after.supply == before.supply and match move {
-    :feed(beak) => is_serving(before, beak, after)
-    :drop => is_serving(before, none, after)
-    :cough(beak) => is_cough(before, beak, after)
-    :digest(eater) => after.served == before.served and every beak: Beak {
-      (was, now) = (before.chick(beak), after.chick(beak))
-      if beak == eater {
-        now.meals == was.meals + [was.letters] and now.letters == "" and now.hunger == was.hunger
-      } else {
-        now == was
-      }
-    }
-  }
-}
-
-// One letter is used up. Whoever eats it is full, and the others in the nest grow hungrier.
-spec fn is_serving(before: Game, eater: Beak?, after: Game) -> Bool {
-  letter = before.letter() else return false
-  after.served == before.served + [Serving { letter, eater }] and every beak: Beak {
-    (was, now) = (before.chick(beak), after.chick(beak))
-    now.meals == was.meals
-      and if beak == eater {
-        now.letters.bytes == was.letters.bytes + [letter] and now.hunger == 0
-      } else {
-        now.letters == was.letters
-          and now.hunger
-            == was.hunger + if was.growth() >= before.weather.feathers_to_fledge { 0 } else { 1 }
-      }
-  }
-}
-
-// The chick loses its last letter, and the last serving that it had now has no eater.
-spec fn is_cough(before: Game, cougher: Beak, after: Game) -> Bool {
-  letter = before.chick(cougher).last_letter() else return false
-  turn = before.served.find_last_where(serving => serving.eater == cougher) else return false
-  after.served
-      == before.served[..turn] + [Serving { letter, eater: none }] + before.served[turn + 1..]
-    and every beak: Beak {
-      (was, now) = (before.chick(beak), after.chick(beak))
-      if beak == cougher {
-        now.letters.bytes + [letter] == was.letters.bytes
-          and now.meals == was.meals
-          and now.hunger == was.hunger
-      } else {
-        now == was
-      }
-    }
 }
 
 fn Game.serve(edit self, eater: Beak?) {
@@ -459,80 +334,4 @@ fn Game.cough(edit self, beak: Beak) {
   @chicks[Int(beak)].cough()
   @served[turn].eater = none
   @fallen.push(@served[turn].letter)
-}
-
-// Taking the eater from a chick's last serving moves just that letter from the chick to the grass.
-proof fn last_serving_is_undone(served: [Serving], beak: Beak, turn: Int) {
-  require 0 <= turn < served.size and served[turn].eater == beak
-  require every later in served[turn + 1..] { later.eater != beak }
-
-  spec letter = served[turn].letter
-  spec undone = served[..turn] + [Serving { letter, eater: none }] + served[turn + 1..]
-  claim served_to(undone, beak) + [u8(letter)] == served_to(served, beak)
-  claim every other: Beak {
-    other == beak or served_to(undone, other) == served_to(served, other)
-  }
-
-  claim is_permutation(served_to(served, none) + [u8(letter)], served_to(undone, none))
-
-  prove served == served[..turn] + [served[turn]] + served[turn + 1..]
-}
-
-// If a chick could fledge on the start of its word, then the whole word fledges it.
-proof fn digesting_needs_no_more_coughs(before: Game, move: Move, after: Game) {
-  claim if move is :digest(beak)
-      and follows(before, move, after)
-      and listed.words.has(before.chick(beak).letters)
-      and after.coughs_left() == before.coughs_left()
-      and could_all_fledge(before) {
-    could_all_fledge(after)
-  }
-
-  if move is :digest(eater)
-      and follows(before, move, after)
-      and listed.words.has(before.chick(eater).letters) {
-    prove every beak: Beak, coughs: Int {
-      if could_fledge(before.chick(beak), coughs, before.weather) {
-        could_fledge(after.chick(beak), if beak == eater { 0 } else { coughs }, after.weather)
-      }
-    }
-  }
-}
-
-// The brood has one cough fewer, and the chick needs one fewer.
-proof fn needed_cough_is_not_wasted(before: Game, move: Move, after: Game) {
-  claim if move is :cough(beak)
-      and follows(before, move, after)
-      and not could_fledge(before.chick(beak), 0, before.weather)
-      and after.coughs_left() == before.coughs_left() - 1
-      and could_all_fledge(before) {
-    could_all_fledge(after)
-  }
-
-  if move is :cough(cougher)
-      and follows(before, move, after)
-      and not could_fledge(before.chick(cougher), 0, before.weather) {
-    prove every beak: Beak, coughs: Int {
-      if could_fledge(before.chick(beak), coughs, before.weather) {
-        could_fledge(
-          after.chick(beak),
-          if beak == cougher { coughs - 1 } else { coughs },
-          after.weather,
-        )
-      }
-    }
-  }
-}
-
-// The player is never stuck: until the day ends, there's a move to make.
-pub proof fn never_stuck(game: Game) {
-  claim if game.ending() is none {
-    game.allows(:drop) or any beak: Beak { game.allows(:digest(beak)) or game.allows(:cough(beak)) }
-  }
-
-  if game.ending() is none and game.letters_left() == 0 {
-    prove every beak: Beak {
-      game.has_fledged(beak) or game.allows(:digest(beak)) or game.allows(:cough(beak))
-    }
-  }
 }
