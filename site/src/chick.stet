@@ -6,7 +6,7 @@ pub type Letter = Ascii where 'a' <= it <= 'z'
 pub type Chick {
   pub readonly letters: Text,
   pub readonly meals: List<Text>,
-  // This counts the letters that have gone elsewhere since the chick was last fed.
+  // This counts the letters that have gone elsewhere since the chick was last fed, until it flies.
   pub readonly hunger: Size,
 }
   // A chick never holds letters that no listed word begins with, and only digests listed words.

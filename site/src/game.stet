@@ -48,7 +48,7 @@ pub type Game {
   claim every i, serving in @served { serving.letter == @supply[i] }
   // Each chick has exactly the letters that were served to it and that it hasn't coughed up.
   claim every beak: Beak { @chicks[Int(beak)].swallowed() == served_to(@served, beak) }
-  // The grass has exactly the rest.
+  // Exactly the rest have fallen.
   claim is_permutation(@fallen.map(letter => u8(letter)), served_to(@served, none))
   // No letter is lost or doubled: those served are just as many as those swallowed and dropped.
   claim @served.size == Beak.all.sum(beak => @chicks[Int(beak)].swallowed().size) + @fallen.size

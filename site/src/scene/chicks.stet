@@ -6,7 +6,7 @@ import ../game { Beak }
 import ./geometry { Point, blend }
 import ./paint { Color, Pen, curve, disc, ink, leaf, oval, placed, polygon }
 
-// style.css gives each chick's card the same color.
+// card.css gives each chick's card the same color.
 pub table down(beak: Beak) -> Int {
   :pip  => 0xffd45e
   :tuck => 0xffab91
@@ -14,7 +14,7 @@ pub table down(beak: Beak) -> Int {
   :dot  => 0x9fd0f0
 }
 
-// Each of these but `wing_lift`, which is an angle, goes from 0 to 1.
+// The first three go from 0 to 1, and `wing_lift` is an angle.
 pub data Look {
   growth: F64 = 0.0,
   worry: F64 = 0.0,
