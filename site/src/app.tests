@@ -3,6 +3,28 @@ import ./helpers { coughs, message, moves_until_her, open_game, play, resume, ta
 
 with test_tabs
 
+test "the example in README.md runs as it's shown" {
+  tab = open_game()
+  tab.click(css(".nest"))
+  for _ in 0..3 { tab.click("Earlier") }
+  tab.click("Jan 9, 0 stars")
+  expect tab.name_of(css("canvas")) == "The robin holds S. Next come R R E."
+  for (pressed, said) in [
+    ("4", "Dot has S."),
+    ("3", "Moss has R."),
+    ("3", "No listed word begins with RR."),
+    ("11", "Pip has RE."),
+    ("3d", "E fell to the grass."),
+    ("33", "RISE is a word, so Moss can digest it."),
+    ("e", "Moss digested RISE."),
+  ] {
+    play(tab, pressed)
+    expect message(tab) == said
+  }
+
+  expect tab.name_of(css(".moss .feathers")) == "2 of 4 feathers"
+}
+
 test "a letter goes to the chosen chick, and the others grow hungrier" {
   tab = open_game()
   expect tab.name_of(css("canvas")) == "The robin holds S. Next come T T E."
